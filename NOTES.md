@@ -1,0 +1,14 @@
+# Notes
+
+## Open questions about the spec
+- **What is "the expected uplift"?** The spec mentions the flight plan's order, but only says to compare the meter with the gauges. So the expected uplift is taken to be the change on the gauges. If the meter and the gauges agree on the wrong amount, no discrepancy is raised: comparing with the order is a separate call, which the dispatch program has to make.
+- **How is density corrected?** The spec gives no formula. The meter's density is taken to be at 15 °C, and to fall in a straight line as the fuel warms, by an amount that the caller can choose. An operator who must use a petroleum measurement table needs that table here instead.
+- **What does the link speak?** The spec names no protocol. The package declares the link, and the importing program connects it to its trucks.
+
+## Rules that must always hold
+1. A discrepancy is raised exactly when the meter and the gauges differ by more than the tolerance, whichever is higher, and it carries the figures that were compared.
+2. The tolerance is the larger of the percentage of the expected uplift and the fixed minimum, in whole grams.
+3. The litres uplifted are the after reading minus the before reading, modulo the totalizer's range. A totalizer that rolls over loses no fuel and invents none.
+4. At one density and temperature, more litres never come to fewer kilograms.
+5. The same litres never weigh more when the fuel is warmer.
+6. An uplift is never passed, or flagged, unless that truck's meter gave a whole and possible reading.
