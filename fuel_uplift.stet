@@ -1,3 +1,44 @@
 // Checks the fuel that a truck pumped into an aircraft against the change on the aircraft's gauges.
 
 pub module
+
+must not panic
+
+// Three places make every mass a whole number of grams.
+pub type Kilograms = Decimal(3)
+
+// The bound is only there so that the differences between masses fit in 64 bits.
+pub const max_mass: Kilograms = 1_000_000_000_000_000
+
+// An amount of fuel.
+pub type Mass = Kilograms where 0 <= it <= max_mass
+
+// A change in an amount of fuel, which is negative if the amount fell.
+pub type MassChange = Kilograms where -max_mass <= it <= max_mass
+
+pub type Percent = Decimal(3) where 0 <= it <= 100
+
+// How far an uplift may be from what was expected. Each operator has its own, so there's no
+// default.
+pub data Tolerance { percent: Percent, minimum: Mass }
+
+// Returns the larger of the percentage of the expected uplift and the fixed minimum.
+pub fn Tolerance.allowance(self, expected: MassChange) -> Mass {
+  claim result.units == max((expected.units * @percent.units).floor_div(100_000), @minimum.units)
+
+  // Rounding any other way would pass a difference that's just over the exact percentage.
+  grams = max(expected.units, 0).mul_div(@percent.units, 100_000, :floor) else never
+  max(Kilograms.units(grams), @minimum)
+}
+
+// Whether an uplift is too far above or below what was expected.
+pub fn Tolerance.is_exceeded(self, uplift: Mass, expected: MassChange) -> Bool {
+  spec gap = max(uplift.units - expected.units, expected.units - uplift.units)
+
+  claim result == (gap > @allowance(expected).units)
+
+  // Rounding to grams never hides a discrepancy, and never causes one.
+  claim result == (gap > @minimum.units and gap * 100_000 > expected.units * @percent.units)
+
+  (uplift - expected).abs() > @allowance(expected)
+}

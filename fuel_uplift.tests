@@ -1,0 +1,41 @@
+const usual = Tolerance { percent: 2, minimum: 100 }
+
+test "the tolerance is the larger of the percentage and the minimum" {
+  expect usual.allowance(0) == 100
+  expect usual.allowance(4_999) == 100
+  expect usual.allowance(5_000) == 100
+  expect usual.allowance(5_000.05) == 100.001
+  expect usual.allowance(20_000) == 400
+}
+
+test "the percentage is rounded down to a whole gram" {
+  expect usual.allowance(10_000.049) == 200
+  expect usual.allowance(10_000.05) == 200.001
+  expect Tolerance { percent: 0.125, minimum: 0 }.allowance(1) == 0.001
+}
+
+test "only the minimum applies when the gauges fell" {
+  expect usual.allowance(-20_000) == 100
+  expect not usual.is_exceeded(0, -100)
+  expect usual.is_exceeded(60, -60)
+}
+
+test "a difference may equal the tolerance, but not exceed it by a gram, either way" {
+  expect not usual.is_exceeded(10_200, 10_000) and usual.is_exceeded(10_200.001, 10_000)
+  expect not usual.is_exceeded(9_800, 10_000) and usual.is_exceeded(9_799.999, 10_000)
+  expect not usual.is_exceeded(1_100, 1_000) and usual.is_exceeded(1_100.001, 1_000)
+  expect not usual.is_exceeded(900, 1_000) and usual.is_exceeded(899.999, 1_000)
+}
+
+test "a tolerance of nothing passes only an exact match" {
+  strict = Tolerance { percent: 0, minimum: 0 }
+  expect not strict.is_exceeded(500, 500)
+  expect strict.is_exceeded(each<Mass>(499.999, 500.001), 500)
+}
+
+test "the largest masses can be compared" {
+  loose = Tolerance { percent: 100, minimum: 0 }
+  expect loose.allowance(max_mass) == max_mass
+  expect not loose.is_exceeded(0, max_mass)
+  expect loose.is_exceeded(max_mass, -max_mass)
+}
