@@ -4,6 +4,9 @@ pub module
 
 must not panic
 
+pub type Litres = Decimal(3)
+pub type Volume = Litres where it >= 0
+
 // Three places make every mass a whole number of grams.
 pub type Kilograms = Decimal(3)
 
@@ -41,4 +44,21 @@ pub fn Tolerance.is_exceeded(self, uplift: Mass, expected: MassChange) -> Bool {
   claim result == (gap > @minimum.units and gap * 100_000 > expected.units * @percent.units)
 
   (uplift - expected).abs() > @allowance(expected)
+}
+
+// A totalizer counts up from 0, and shows 0 again when it reaches its range. One with six digits of
+// whole litres has a range of 1_000_000.
+pub data Totalizer { before: Litres, after: Litres, range: Litres }
+
+// Returns the litres pumped between the two readings, or none if the totalizer can't show them.
+pub fn Totalizer.volume(self) -> Volume? {
+  claim (result is not none) == (0 <= @before < @range and 0 <= @after < @range)
+  claim if result is some(volume) {
+    volume.units == (@after.units - @before.units).floor_mod(@range.units)
+  }
+
+  // Taking a reading like this modulo the range would turn a fault into a believable volume.
+  if not (0 <= @before < @range and 0 <= @after < @range) { return none }
+
+  if @after >= @before { @after - @before } else { @range - @before + @after }
 }

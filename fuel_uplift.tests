@@ -39,3 +39,30 @@ test "the largest masses can be compared" {
   expect not loose.is_exceeded(0, max_mass)
   expect loose.is_exceeded(max_mass, -max_mass)
 }
+
+fn six_digit_volume(before: Litres, after: Litres) -> Volume? {
+  Totalizer { before, after, range: 1_000_000 }.volume()
+}
+
+test "the volume is the after reading minus the before reading" {
+  expect six_digit_volume(120_000, 132_500.5) == 12_500.5
+  expect six_digit_volume(120_000, 120_000) == 0
+  expect six_digit_volume(0, 999_999.999) == 999_999.999
+}
+
+test "the volume is counted through a rollover" {
+  expect six_digit_volume(995_000, 7_500) == 12_500
+  expect six_digit_volume(999_999.999, 0) == 0.001
+  expect six_digit_volume(0.001, 0) == 999_999.999
+}
+
+test "a reading that the totalizer can't show has no volume" {
+  bad = each<Litres>(-0.001, 1_000_000, 1_000_500)
+  expect six_digit_volume(bad, 10) is none and six_digit_volume(10, bad) is none
+  expect Totalizer { before: 0, after: 0, range: each<Litres>(0, -1) }.volume() is none
+}
+
+test "the largest totalizer can roll over" {
+  range = Litres.units(Int.max_value())
+  expect Totalizer { before: range - 1, after: range - 2, range }.volume() == range - 1
+}
