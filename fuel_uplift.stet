@@ -19,6 +19,12 @@ pub type Mass = Kilograms where 0 <= it <= max_mass
 // A change in an amount of fuel, which is negative if the amount fell.
 pub type MassChange = Kilograms where -max_mass <= it <= max_mass
 
+// In kilograms per cubic metre, so that jet fuel is about 800.
+pub type Density = Decimal(3)
+pub type PositiveDensity = Density where it > 0
+
+pub type Celsius = Decimal(2)
+
 pub type Percent = Decimal(3) where 0 <= it <= 100
 
 // How far an uplift may be from what was expected. Each operator has its own, so there's no
@@ -61,4 +67,46 @@ pub fn Totalizer.volume(self) -> Volume? {
   if not (0 <= @before < @range and 0 <= @after < @range) { return none }
 
   if @after >= @before { @after - @before } else { @range - @before + @after }
+}
+
+// How much a fuel's density falls, in kilograms per cubic metre, for each degree that it warms.
+pub type Expansion = Decimal(3) where it >= 0
+
+// A typical figure for kerosene jet fuel of about 800 kilograms per cubic metre.
+pub const jet_expansion: Expansion = 0.74
+
+const reference_temperature: Celsius = 15
+const absolute_zero: Celsius = -273.15
+
+// Returns the density at `temperature` of a fuel that has `density` at 15 °C, to the nearest gram
+// per cubic metre. It's none if no fuel could have those figures.
+pub fn corrected_density(
+  density: Density,
+  temperature: Celsius,
+  expansion: Expansion = jet_expansion,
+) -> PositiveDensity? {
+  // Both of these are in hundredths of a gram per cubic metre.
+  spec exact = density.units * 100 - expansion.units * (temperature.units - 1500)
+  spec too_large = Int.max_value() * 100 + 50
+
+  claim (result is not none) == (density > 0 and temperature >= -273.15 and 50 <= exact < too_large)
+  claim if result is some(corrected) { exact - 50 < corrected.units * 100 <= exact + 50 }
+
+  if density <= 0 or temperature < absolute_zero { return none }
+
+  warming = i128((temperature - reference_temperature).units)
+  hundredths = i128(density.units) * 100 - i128(expansion.units) * warming
+  PositiveDensity.of(Density.units(try Int.of((hundredths + 50) / 100)))
+}
+
+// Returns the mass of some fuel to the nearest gram, or none if that's over `max_mass`.
+pub fn to_kilograms(volume: Volume, density: PositiveDensity) -> Mass? {
+  spec micrograms = volume.units * density.units
+
+  claim (result is not none) == (micrograms < max_mass.units * 1_000_000 + 500_000)
+  claim if result is some(mass) {
+    micrograms - 500_000 < mass.units * 1_000_000 <= micrograms + 500_000
+  }
+
+  Mass.of(Kilograms.units(try volume.units.mul_div(density.units, 1_000_000, :half_up)))
 }

@@ -66,3 +66,38 @@ test "the largest totalizer can roll over" {
   range = Litres.units(Int.max_value())
   expect Totalizer { before: range - 1, after: range - 2, range }.volume() == range - 1
 }
+
+test "fuel is lighter above 15 °C, and heavier below" {
+  expect corrected_density(800, 15) == 800
+  expect corrected_density(800, 25) == 792.6
+  expect corrected_density(800, -25) == 829.6
+  expect corrected_density(715, 25, expansion: 0.92) == 705.8
+  expect corrected_density(800, 40, expansion: 0) == 800
+}
+
+test "a corrected density is rounded to the nearest gram per cubic metre" {
+  expect corrected_density(800, 15.01) == 799.993
+  expect corrected_density(800, 14.99) == 800.007
+  expect corrected_density(800, 15.01, expansion: 0.75) == 799.993
+}
+
+test "figures that no fuel could have get no density" {
+  expect corrected_density(each<Density>(0, -1), -40) is none
+  expect corrected_density(800, -273.16) is none
+  expect corrected_density(7.4, 25) is none
+  expect corrected_density(800, Celsius.units(each(Int.min_value(), Int.max_value()))) is none
+  expect corrected_density(Density.units(Int.max_value()), 0) is none
+}
+
+test "litres are converted to the nearest gram" {
+  expect to_kilograms(0, 800) == 0
+  expect to_kilograms(12_500, 792.6) == 9_907.5
+  expect to_kilograms(1, 800.499) == 0.8
+  expect to_kilograms(1, 800.5) == 0.801
+}
+
+test "a mass that's too large to compare is refused" {
+  expect to_kilograms(1_000_000_000_000_000, 1_000) == max_mass
+  expect to_kilograms(1_000_000_000_000_000.001, 1_000) is none
+  expect to_kilograms(Litres.units(Int.max_value()), Density.units(Int.max_value())) is none
+}
