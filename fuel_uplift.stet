@@ -110,3 +110,94 @@ pub fn to_kilograms(volume: Volume, density: PositiveDensity) -> Mass? {
 
   Mass.of(Kilograms.units(try volume.units.mul_div(density.units, 1_000_000, :half_up)))
 }
+
+// What a meter reports for one delivery, before anything has checked it. The density is at 15 °C,
+// and the temperature is the fuel's as it went through the meter.
+pub data Reading { totalizer: Totalizer, density: Density, temperature: Celsius }
+
+// What a reading comes to. The density is at the measured temperature.
+pub data Uplift { reading: Reading, volume: Volume, density: PositiveDensity, mass: Mass }
+
+// Why an uplift couldn't be measured. None of these says whether the right amount was pumped.
+pub type MeterError =
+  | unknown_truck
+  | unreachable
+  | still_pumping
+  | meter_fault(Int)  // This holds the meter's own code for the fault.
+  | timed_out
+  | canceled
+  | garbled
+  | impossible_totalizer(Reading)
+  | impossible_fuel(Reading)
+  | too_heavy(Reading)
+
+MeterError is Shown {
+  fn text(self) -> Text {
+    match self {
+      :unknown_truck => "the link doesn't know that truck"
+      :unreachable => "the meter can't be reached"
+      :still_pumping => "the truck is still pumping"
+      :meter_fault(code) => "the meter reports fault {code}"
+      :timed_out => "the meter didn't answer in time"
+      :canceled => "reading the meter was canceled"
+      :garbled => "the meter's answer was garbled"
+      :impossible_totalizer(Reading { totalizer: Totalizer { before, after, range }, .. }) =>
+        "a totalizer with a range of {range} L can't go from {before} L to {after} L"
+      :impossible_fuel(reading) =>
+        "can't correct a density of {reading.density} kg/m³ to {reading.temperature} °C"
+      :too_heavy(_) => "the reading comes to more than {max_mass} kg"
+    }
+  }
+}
+
+pub fn Reading.uplift(self, expansion: Expansion = jet_expansion) -> Uplift fails MeterError {
+  claim succeeds
+    == (@totalizer.volume() is some(volume)
+      and corrected_density(@density, @temperature, expansion) is some(density)
+      and to_kilograms(volume, density) is not none)
+  claim if succeeds { result.is_measured_from(self, expansion) }
+
+  volume = @totalizer.volume() else fail :impossible_totalizer(self)
+  density = corrected_density(@density, @temperature, expansion) else fail :impossible_fuel(self)
+  mass = to_kilograms(volume, density) else fail :too_heavy(self)
+  Uplift { reading: self, volume, density, mass }
+}
+
+// The link to the trucks' meters, which the importing program provides.
+pub port Meter {
+  // Returns the reading for the truck's latest delivery. This names no verb, such as `dials`,
+  // because a program would then have to trust the package with all of its own rights.
+  read(truck: Str) readonly within 10s
+    -> ok(Reading) | unknown_truck | unreachable | still_pumping | meter_fault(Int)
+}
+
+// Reads a truck's meter once, and works out what its latest delivery weighed.
+pub fn read_uplift(truck: Str, expansion: Expansion = jet_expansion) -> Uplift fails MeterError
+    uses Meter {
+  claim Meter.read.calls.size == 1
+  claim before Meter.read(asked) { asked == truck }
+  claim if succeeds {
+    any Meter.read(_) returned answer {
+      answer is :ok(reading) and result.is_measured_from(reading, expansion)
+    }
+  }
+
+  match Meter.read(truck) {
+    :ok(reading) => reading.uplift(expansion)
+    :unknown_truck => fail :unknown_truck
+    :unreachable => fail :unreachable
+    :still_pumping => fail :still_pumping
+    :meter_fault(code) => fail :meter_fault(code)
+    // An answer that was cut short may hold only part of a reading, so it's never used.
+    :timed_out | :cut_short(_) => fail :timed_out
+    :canceled => fail :canceled
+    :malformed => fail :garbled
+  }
+}
+
+pub spec fn Uplift.is_measured_from(self, reading: Reading, expansion: Expansion) -> Bool {
+  @reading == reading
+    and reading.totalizer.volume() == some(@volume)
+    and corrected_density(reading.density, reading.temperature, expansion) == some(@density)
+    and to_kilograms(@volume, @density) == some(@mass)
+}

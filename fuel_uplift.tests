@@ -101,3 +101,54 @@ test "a mass that's too large to compare is refused" {
   expect to_kilograms(1_000_000_000_000_000.001, 1_000) is none
   expect to_kilograms(Litres.units(Int.max_value()), Density.units(Int.max_value())) is none
 }
+
+// This is 12,500 L at 792.6 kg/m³, which is 9,907.5 kg.
+const sample = Reading {
+  totalizer: Totalizer { before: 995_000, after: 7_500, range: 1_000_000 },
+  density: 800,
+  temperature: 25,
+}
+
+test "an uplift is worked out from the meter of the truck that was named" {
+  Meter.read.answer_next(:ok(sample))
+  expect read_uplift("T1")
+    == Uplift { reading: sample, volume: 12_500, density: 792.6, mass: 9_907.5 }
+  expect Meter.read.calls.map(call => call.args.truck) == ["T1"]
+}
+
+test "another fuel's expansion can be given" {
+  Meter.read.answer_next(:ok(Reading { ..sample, density: 715 }))
+  expect read_uplift("T1", expansion: 0.92).mass == 8_822.5
+}
+
+fn complaint(take answer: Meter.read) -> Text {
+  Meter.read.answer_next(answer)
+  _ = read_uplift("T1") catch e { return "{e}" }
+  "no complaint"
+}
+
+test "each fault of the link is reported as itself" {
+  expect complaint(:unknown_truck) == "the link doesn't know that truck"
+  expect complaint(:unreachable) == "the meter can't be reached"
+  expect complaint(:still_pumping) == "the truck is still pumping"
+  expect complaint(:meter_fault(42)) == "the meter reports fault 42"
+  expect complaint(:timed_out) == "the meter didn't answer in time"
+  expect complaint(:canceled) == "reading the meter was canceled"
+  expect complaint(:malformed) == "the meter's answer was garbled"
+}
+
+test "a reading that was cut short isn't used" {
+  expect complaint(:cut_short(:ok(sample))) == "the meter didn't answer in time"
+}
+
+test "an impossible reading is refused, with its figures" {
+  expect complaint(:ok(Reading {
+    ..sample,
+    totalizer: Totalizer { before: 5, after: 10, range: 10 },
+  })) == "a totalizer with a range of 10.000 L can't go from 5.000 L to 10.000 L"
+
+  expect complaint(:ok(Reading { ..sample, density: 0 }))
+    == "can't correct a density of 0.000 kg/m³ to 25.00 °C"
+  expect complaint(:ok(Reading { ..sample, density: 1_000_000_000_000_000 }))
+    == "the reading comes to more than 1000000000000000.000 kg"
+}

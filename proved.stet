@@ -1,8 +1,6 @@
 // Rules that span more than one call. This file is only here for its proofs, and the package's
 // users can't import it.
-import ./fuel_uplift {
-  Celsius, Density, Expansion, Mass, Totalizer, Volume, corrected_density, to_kilograms,
-}
+import ./fuel_uplift { Expansion, Reading, Totalizer, Uplift, Volume }
 
 // Wherever the totalizer starts, and whether or not it rolls over, what was pumped is what's read.
 pub proof fn a_rollover_loses_no_fuel(totalizer: Totalizer, pumped: Volume) {
@@ -12,34 +10,22 @@ pub proof fn a_rollover_loses_no_fuel(totalizer: Totalizer, pumped: Volume) {
   claim totalizer.volume() == some(pumped)
 }
 
-fn weigh(volume: Volume, density: Density, temperature: Celsius, expansion: Expansion) -> Mass? {
-  to_kilograms(volume, try corrected_density(density, temperature, expansion))
+fn measured(reading: Reading, expansion: Expansion) -> Uplift? {
+  reading.uplift(expansion) catch _ { return none }
 }
 
-pub proof fn more_litres_never_weigh_less(
-  less: Volume,
-  more: Volume,
-  density: Density,
-  temperature: Celsius,
-  expansion: Expansion,
-) {
-  require less <= more
+pub proof fn more_litres_never_weigh_less(a: Reading, b: Reading, expansion: Expansion) {
+  require a.density == b.density and a.temperature == b.temperature
 
-  claim if weigh(more, density, temperature, expansion) is some(heavier) {
-    weigh(less, density, temperature, expansion) is some(lighter) and lighter <= heavier
+  claim if measured(a, expansion) is some(less) and measured(b, expansion) is some(more) {
+    if less.volume <= more.volume { less.mass <= more.mass }
   }
 }
 
-pub proof fn warmer_fuel_never_weighs_more(
-  volume: Volume,
-  density: Density,
-  cooler: Celsius,
-  warmer: Celsius,
-  expansion: Expansion,
-) {
-  require cooler <= warmer
+pub proof fn warmer_fuel_never_weighs_more(a: Reading, b: Reading, expansion: Expansion) {
+  require a.density == b.density and a.temperature <= b.temperature
 
-  claim if weigh(volume, density, cooler, expansion) is some(heavier) {
-    if weigh(volume, density, warmer, expansion) is some(lighter) { lighter <= heavier }
+  claim if measured(a, expansion) is some(cooler) and measured(b, expansion) is some(warmer) {
+    if cooler.volume == warmer.volume { warmer.mass <= cooler.mass }
   }
 }
