@@ -151,10 +151,7 @@ MeterError is Shown {
 }
 
 pub fn Reading.uplift(self, expansion: Expansion = jet_expansion) -> Uplift fails MeterError {
-  claim succeeds
-    == (@totalizer.volume() is some(volume)
-      and corrected_density(@density, @temperature, expansion) is some(density)
-      and to_kilograms(volume, density) is not none)
+  claim succeeds == @is_possible(expansion)
   claim if succeeds { result.is_measured_from(self, expansion) }
 
   volume = @totalizer.volume() else fail :impossible_totalizer(self)
@@ -176,9 +173,11 @@ pub fn read_uplift(truck: Str, expansion: Expansion = jet_expansion) -> Uplift f
     uses Meter {
   claim Meter.read.calls.size == 1
   claim before Meter.read(asked) { asked == truck }
-  claim if succeeds {
-    any Meter.read(_) returned answer {
-      answer is :ok(reading) and result.is_measured_from(reading, expansion)
+  claim every Meter.read(_) returned answer {
+    if answer is :ok(reading) and reading.is_possible(expansion) {
+      succeeds and result.is_measured_from(reading, expansion)
+    } else {
+      fails
     }
   }
 
@@ -195,9 +194,118 @@ pub fn read_uplift(truck: Str, expansion: Expansion = jet_expansion) -> Uplift f
   }
 }
 
+// The fuel on board, as the aircraft's gauges showed it before and after fuelling.
+pub data Gauges { before: Mass, after: Mass }
+
+pub data Figures {
+  uplift: Uplift,
+  gauges: Gauges,
+  // The change on the gauges.
+  expected: MassChange,
+  // This is positive if the truck pumped more than the gauges show.
+  difference: Kilograms,
+  tolerance: Mass,
+}
+
+pub type Verdict = within_tolerance(Figures) | discrepancy(Figures)
+
+pub fn Verdict.figures(self) -> Figures {
+  match self {
+    :within_tolerance(figures) | :discrepancy(figures) => figures
+  }
+}
+
+Figures is Shown {
+  fn text(self) -> Text {
+    "meter {@uplift.mass} kg ({@uplift.volume} L at {@uplift.density} kg/m³), "
+      + "gauges {@expected} kg, difference {@difference} kg, tolerance {@tolerance} kg"
+  }
+}
+
+Verdict is Shown {
+  fn text(self) -> Text {
+    match self {
+      :within_tolerance(figures) => "within tolerance: {figures}"
+      :discrepancy(figures) => "DISCREPANCY: {figures}"
+    }
+  }
+}
+
+// Compares an uplift that has already been measured with the change on the gauges.
+pub fn compare(uplift: Uplift, gauges: Gauges, tolerance: Tolerance) -> Verdict {
+  claim result.figures().uplift == uplift and result.is_right_for(gauges, tolerance)
+
+  // However the tolerance is set, an aircraft whose gauges agree with the meter isn't held up.
+  claim if gauges.before + uplift.mass == gauges.after { result is :within_tolerance(_) }
+
+  // Fuel that never showed up on the gauges doesn't pass, beyond the fixed minimum.
+  claim if gauges.after <= gauges.before and uplift.mass > tolerance.minimum {
+    result is :discrepancy(_)
+  }
+
+  expected: MassChange = gauges.after - gauges.before
+  figures = Figures {
+    uplift,
+    gauges,
+    expected,
+    difference: uplift.mass - expected,
+    tolerance: tolerance.allowance(expected),
+  }
+
+  if tolerance.is_exceeded(uplift.mass, expected) {
+    :discrepancy(figures)
+  } else {
+    :within_tolerance(figures)
+  }
+}
+
+// Reads a truck's meter once, and compares its latest delivery with the change on the gauges.
+// A discrepancy is a result. This fails only if there's no uplift to compare.
+pub fn check_uplift(
+  truck: Str,
+  gauges: Gauges,
+  tolerance: Tolerance,
+  expansion: Expansion = jet_expansion,
+) -> Verdict fails MeterError uses Meter {
+  claim Meter.read.calls.size == 1
+  claim before Meter.read(asked) { asked == truck }
+  claim every Meter.read(_) returned answer {
+    if answer is :ok(reading) and reading.is_possible(expansion) {
+      succeeds
+        and result.figures().uplift.is_measured_from(reading, expansion)
+        and result.is_right_for(gauges, tolerance)
+    } else {
+      fails
+    }
+  }
+
+  compare(read_uplift(truck, expansion), gauges, tolerance)
+}
+
+// The claims above are written in terms of these definitions.
+
+pub spec fn Reading.is_possible(self, expansion: Expansion) -> Bool {
+  @totalizer.volume() is some(volume)
+    and corrected_density(@density, @temperature, expansion) is some(density)
+    and to_kilograms(volume, density) is not none
+}
+
 pub spec fn Uplift.is_measured_from(self, reading: Reading, expansion: Expansion) -> Bool {
   @reading == reading
     and reading.totalizer.volume() == some(@volume)
     and corrected_density(reading.density, reading.temperature, expansion) == some(@density)
     and to_kilograms(@volume, @density) == some(@mass)
+}
+
+pub spec fn Verdict.is_right_for(self, gauges: Gauges, tolerance: Tolerance) -> Bool {
+  figures = @figures()
+  expected = gauges.after.units - gauges.before.units
+  difference = figures.uplift.mass.units - expected
+  allowed = max((expected * tolerance.percent.units).floor_div(100_000), tolerance.minimum.units)
+
+  (self is :discrepancy(_)) == (max(difference, -difference) > allowed)
+    and figures.gauges == gauges
+    and figures.expected.units == expected
+    and figures.difference.units == difference
+    and figures.tolerance.units == allowed
 }

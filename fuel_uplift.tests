@@ -152,3 +152,47 @@ test "an impossible reading is refused, with its figures" {
   expect complaint(:ok(Reading { ..sample, density: 1_000_000_000_000_000 }))
     == "the reading comes to more than 1000000000000000.000 kg"
 }
+
+fn check_sample(before: Mass, after: Mass) -> Verdict {
+  Meter.read.answer_next(:ok(sample))
+  check_uplift("T1", Gauges { before, after }, usual)
+}
+
+test "an uplift that's close to the change on the gauges passes" {
+  expect check_sample(3_000, 13_000) is :within_tolerance(_)
+  expect "{check_sample(3_000, 12_900)}"
+    == "within tolerance: meter 9907.500 kg (12500.000 L at 792.600 kg/m³), "
+      + "gauges 9900.000 kg, difference 7.500 kg, tolerance 198.000 kg"
+}
+
+test "a discrepancy carries its figures" {
+  verdict = check_sample(3_000, 13_500)
+  expect verdict == :discrepancy(Figures {
+    uplift: Uplift { reading: sample, volume: 12_500, density: 792.6, mass: 9_907.5 },
+    gauges: Gauges { before: 3_000, after: 13_500 },
+    expected: 10_500,
+    difference: -592.5,
+    tolerance: 210,
+  })
+
+  expect "{verdict}"
+    == "DISCREPANCY: meter 9907.500 kg (12500.000 L at 792.600 kg/m³), "
+      + "gauges 10500.000 kg, difference -592.500 kg, tolerance 210.000 kg"
+}
+
+// 2% of the metered 9,907.5 kg is 198.15 kg, which would reverse the second and third of these.
+test "the percentage is of the change on the gauges" {
+  expect check_sample(0, 9_713.236) is :within_tolerance(_)
+  expect check_sample(0, 9_713.235) is :discrepancy(_)
+  expect check_sample(0, 10_109.693) is :within_tolerance(_)
+  expect check_sample(0, 10_109.694) is :discrepancy(_)
+}
+
+test "gauges that fell by the uplift don't match it" {
+  expect check_sample(12_907.5, 3_000) is :discrepancy(Figures { difference: 19_815, .. })
+}
+
+test "whatever the link answers, a verdict needs a reading" (gauges: Gauges, tolerance: Tolerance) {
+  verdict = check_uplift("T1", gauges, tolerance) catch _ { return }
+  expect Meter.read.calls[0].result == :ok(verdict.figures().uplift.reading)
+}
