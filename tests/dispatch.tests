@@ -1,0 +1,100 @@
+// These use the package and its stand-in meter as a dispatch program's tests would.
+import fuel_uplift {
+  Fault, Gauges, Litres, Meter, Reading, Tolerance, Totalizer, check_uplift, read_uplift,
+}
+import tasks
+
+with fuel_uplift
+
+const usual = Tolerance { percent: 2, minimum: 100 }
+
+test "a delivery that wraps the totalizer is checked like any other" {
+  Meter.add_truck("T1", totalizer: 995_000, temperature: 25)
+  Meter.pump("T1", 12_500)
+
+  verdict = check_uplift("T1", Gauges { before: 3_000, after: 12_900 }, usual)
+  :within_tolerance(figures) = verdict else panic("it's only 7.5 kg out")
+  expect figures.uplift.reading.totalizer
+    == Totalizer { before: 995_000, after: 7_500, range: 1_000_000 }
+  expect figures.uplift.mass == 9_907.5
+}
+
+test "a truck that was never added is unknown" {
+  Meter.add_truck("T1")
+  expect read_uplift("T1").mass == 0
+  expect read_uplift(each("T2", "t1", "")) fails :unknown_truck
+}
+
+test "a chosen reading is passed on as it is" {
+  reading = Reading {
+    totalizer: Totalizer { before: 0, after: 100, range: 100 },
+    density: 800,
+    temperature: 15,
+  }
+
+  Meter.set_reading("T1", reading)
+  expect read_uplift("T1") fails :impossible_totalizer(reading)
+}
+
+test "faults come in order, only to their own truck, and then pass" {
+  Meter.add_truck("T1")
+  Meter.add_truck("T2")
+  Meter.pump("T1", 1_000)
+  Meter.fail_next("T1", :still_pumping, times: 2)
+  for fault in [Fault.unreachable, :meter_fault(7), :garbled, :silent] {
+    Meter.fail_next("T1", fault)
+  }
+
+  expect read_uplift("T2") succeeds
+  for _ in 0..2 { expect read_uplift("T1") fails :still_pumping }
+  expect read_uplift("T1") fails :unreachable
+  expect read_uplift("T1") fails :meter_fault(7)
+  expect read_uplift("T1") fails :garbled
+  expect read_uplift("T1") fails :timed_out
+  expect read_uplift("T1").mass == 800
+}
+
+test "a silent meter is given ten seconds" {
+  Meter.add_truck("T1")
+  Meter.fail_next("T1", :silent)
+  start = Clock.monotonic()
+  expect read_uplift("T1") fails :timed_out
+  expect (Clock.monotonic() - start).seconds() == 10
+}
+
+test "each delivery is read back, however the totalizer wraps" (start: u8, deliveries: List<u8>) {
+  Meter.add_truck("T1", totalizer: Litres(start), range: 256)
+  for litres in deliveries {
+    Meter.pump("T1", Litres(litres))
+    uplift = read_uplift("T1")
+    expect uplift.volume == Litres(litres) and uplift.mass.units == Int(litres) * 800
+  }
+}
+
+test "a whole turn of the totalizer can't be read, so the gauges raise a discrepancy" {
+  Meter.add_truck("T1", range: 10_000)
+  Meter.pump("T1", 12_500)
+  expect read_uplift("T1").volume == 2_500
+  expect check_uplift("T1", Gauges { before: 0, after: 10_000 }, usual) is :discrepancy(_)
+}
+
+test "stands that check at once get their own truck's verdict or none, whatever fails" {
+  for stand in 0..3 {
+    Meter.add_truck("T{stand}", totalizer: 999_000)
+    Meter.pump("T{stand}", Litres(5_000 * stand))
+  }
+
+  gauges = Gauges { before: 1_000, after: 5_000 }
+  verdicts = simulate(() => tasks.map_index(3, stand => {
+    some(check_uplift("T{stand}", gauges, usual)) catch e {
+      expect e is :unreachable | :timed_out | :garbled
+      none
+    }
+  }))
+
+  for stand, outcome in verdicts {
+    verdict = outcome else check_uplift("T{stand}", gauges, usual)
+    expect verdict.figures().uplift.mass.units == 4_000_000 * stand
+    expect (verdict is :within_tolerance(_)) == (stand == 1)
+  }
+}
