@@ -162,9 +162,11 @@ pub fn Reading.uplift(self, expansion: Expansion = jet_expansion) -> Uplift fail
 
 // The link to the trucks' meters, which the importing program provides.
 pub port Meter {
-  // Returns the reading for the truck's latest delivery. This names no verb, such as `dials`,
-  // because a program would then have to trust the package with all of its own rights.
-  read(truck: Str) readonly within 10s
+  // Returns the reading for the truck's latest delivery.
+  //
+  // A verb here, such as `dials`, would make programs trust the package with all of their own
+  // rights, and `readonly` would stop their providers from opening a connection.
+  read(truck: Str) within 10s
     -> ok(Reading) | unknown_truck | unreachable | still_pumping | meter_fault(Int)
 }
 
