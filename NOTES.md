@@ -12,3 +12,12 @@
 4. At one density and temperature, more litres never come to fewer kilograms.
 5. The same litres never weigh more when the fuel is warmer.
 6. An uplift is never passed, or flagged, unless that truck's meter gave a whole and possible reading.
+
+## Other rules
+- If the gauges fell, the expected uplift is negative, and the tolerance is the fixed minimum.
+- Equal totalizer readings mean that nothing was pumped. A delivery of the whole range or more reads short, since the meter doesn't count its turns.
+- A totalizer reading that's negative, or not below the range, is refused and not wrapped.
+- A density that isn't positive, before or after correction, is refused, and so is a temperature below absolute zero. Figures that are merely unlikely are accepted, and compared like any others.
+- A corrected density or a mass that's exactly halfway is rounded up.
+- A percentage is from 0 to 100. A mass is from 0 to 10^15 kg, so that differences fit in 64 bits, and a reading that comes to more is refused.
+- An answer that the link gives after it was interrupted is dropped, and reported as a timeout.

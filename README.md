@@ -1,3 +1,99 @@
 # fuel_uplift
 
-A Stet package that checks the fuel a truck pumped into an aircraft against the change on the aircraft's gauges.
+A Stet package that checks the fuel a truck pumped into an aircraft. It reads the truck's meter, corrects the density to the fuel's temperature, converts litres to kilograms, and compares the result with the change on the aircraft's gauges. If they differ by more than the tolerance, it raises a discrepancy with the figures.
+
+Add it to your project. It needs no grants.
+
+    stet add PATH_TO_THIS_FOLDER ramp/fuel_uplift
+
+## Checking an uplift
+Your program connects the `Meter` port to its trucks, and calls `check_uplift`.
+
+```stet
+// src/main.stet
+import ramp/fuel_uplift { Gauges, Meter, Reading, Tolerance, Totalizer }
+
+// The larger of 2% of the change on the gauges and 100 kg.
+const tolerance = Tolerance { percent: 2, minimum: 100 }
+
+fn clearance(truck: Str, gauges: Gauges) -> Text {
+  verdict = fuel_uplift.check_uplift(truck, gauges, tolerance) catch e {
+    return "hold, not checked: {e}"
+  }
+
+  match verdict {
+    :within_tolerance(_) => "cleared"
+    :discrepancy(figures) => "hold: {figures}"
+  }
+}
+
+// A real link would ask the truck.
+type Link {}
+
+Link is Meter {
+  fn read(self, _truck: Str) -> Meter.read {
+    totalizer = Totalizer { before: 995_000, after: 7_500, range: 1_000_000 }
+    :ok(Reading { totalizer, density: 800, temperature: 25 })
+  }
+}
+
+fn main() {
+  with Meter = Link {} { Console.print(clearance("T1", Gauges { before: 3_000, after: 13_500 })) }
+}
+```
+
+That prints:
+
+    hold: meter 9907.500 kg (12500.000 L at 792.600 kg/m³), gauges 10500.000 kg, difference -592.500 kg, tolerance 210.000 kg
+
+[demo/main.stet](demo/main.stet) is a longer program to start from, which also checks the uplift against the flight plan's order.
+
+| Call | What it does |
+|-|-|
+| `check_uplift(truck, gauges, tolerance)` | Reads the meter, and returns `:within_tolerance(figures)` or `:discrepancy(figures)`. |
+| `read_uplift(truck)` | Reads the meter, and returns the litres, the corrected density and the kilograms. |
+| `reading.uplift()` | Does the same for a reading that you already have. |
+| `compare(uplift, gauges, tolerance)` | Gives the verdict on an uplift that you already have. |
+| `tolerance.is_exceeded(mass, expected)` | Tests any mass against any expected one, such as the order. |
+
+The first three fail with a `MeterError` if the meter can't be read, or its reading is impossible. The link gets ten seconds to answer, and nothing is retried. A meter gives its truck's latest delivery, so read it before that truck fuels another aircraft.
+
+All quantities are exact decimals: litres, kilograms, kg/m³ and percentages to three places, and °C to two. A mass or a percentage that's out of range panics, so convert outside input with `Mass.of` or `Percent.of`, which return none for one.
+
+The meter's density is taken to be at 15 °C, and to fall by 0.74 kg/m³ for each degree warmer. That's a straight-line approximation for jet fuel. For another fuel, pass its figure to one of the first three calls, as in `expansion: 0.92`.
+
+## Testing with the stand-in meter
+A test that says `with fuel_uplift` gets a stand-in meter with no trucks.
+
+```stet
+// src/main.tests
+import ramp/fuel_uplift
+
+test "a flight is held until its meter can be read" with fuel_uplift {
+  Meter.add_truck("T1", totalizer: 999_000)
+  Meter.pump("T1", 10_000)  // This wraps the totalizer round to 9,000.
+  Meter.fail_next("T1", :unreachable)
+
+  gauges = Gauges { before: 2_000, after: 10_000 }
+  expect clearance("T1", gauges) == "hold, not checked: the meter can't be reached"
+  expect clearance("T1", gauges) == "cleared"
+}
+```
+
+| Call | What it does |
+|-|-|
+| `Meter.add_truck(truck)` | Adds a truck. You can choose its `totalizer` (0), `range` (1,000,000), `density` (800) and `temperature` (15). |
+| `Meter.pump(truck, litres)` | Makes a delivery from where the last one ended, wrapping at the range. |
+| `Meter.set_reading(truck, reading)` | Sets the exact reading, even an impossible one. |
+| `Meter.fail_next(truck, fault, times: 1)` | Queues `:unreachable`, `:still_pumping`, `:meter_fault(code)`, `:garbled` or `:silent`, which times out. |
+
+## What's proved
+- The tolerance is the larger of the fixed minimum and the percentage of the change on the gauges, rounded down to a gram. That rounding never changes a verdict.
+- A discrepancy is raised exactly when the difference, either way, exceeds the tolerance. Every verdict holds the figures that were compared.
+- The volume is the after reading minus the before reading, modulo the totalizer's range. So any delivery smaller than the range is read exactly, through a rollover too.
+- The corrected density is on the straight line, to the nearest 0.001 kg/m³, and the mass is the volume times that, to the nearest gram.
+- At one density and temperature, more litres never come to fewer kilograms. The same litres never weigh more when they're warmer.
+- `check_uplift` reads the named truck's meter once. It gives a verdict exactly when a whole and possible reading comes back, and the verdict is about that reading.
+- No answer from the link makes the package panic.
+
+Which `MeterError` each fault becomes, the ten-second limit, the wording of messages and the stand-in meter are only tested. Nothing checks how well the straight line fits your fuel.
