@@ -11,7 +11,7 @@
 3. The litres uplifted are the after reading minus the before reading, modulo the totalizer's range. A totalizer that rolls over loses no fuel and invents none.
 4. At one density and temperature, more litres never come to fewer kilograms.
 5. The same litres never weigh more when the fuel is warmer.
-6. An uplift is never passed, or flagged, unless that truck's meter gave a whole and possible reading.
+6. An uplift is never passed, or flagged, unless that truck's meter gave a whole and possible reading. The figures that are compared are what that reading comes to.
 
 ## Other rules
 - If the gauges fell, the expected uplift is negative, and the tolerance is the fixed minimum.
@@ -20,4 +20,5 @@
 - A density that isn't positive, before or after correction, is refused, and so is a temperature below absolute zero. Figures that are merely unlikely are accepted, and compared like any others.
 - A corrected density or a mass that's exactly halfway is rounded up.
 - A percentage is from 0 to 100. A mass is from 0 to 10^15 kg, so that differences fit in 64 bits, and a reading that comes to more is refused.
+- A saved uplift that names no expansion is read as jet fuel, and is refused if its figures don't fit that.
 - An answer that the link gives after it was interrupted is dropped, and reported as a timeout.

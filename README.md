@@ -58,6 +58,8 @@ That prints:
 
 The first three fail with a `MeterError` if the meter can't be read, or its reading is impossible. The link gets ten seconds to answer, and nothing is retried. A meter gives its truck's latest delivery, so read it before that truck fuels another aircraft.
 
+Only the package can make an `Uplift`, and you can't edit one. You can save it as JSON or bytes, and it's refused when it's read back if its figures aren't what its reading comes to.
+
 All quantities are exact decimals: litres, kilograms, kg/m³ and percentages to three places, and °C to two. A mass or a percentage that's out of range panics, so convert outside input with `Mass.of` or `Percent.of`, which return none for one.
 
 The meter's density is taken to be at 15 °C, and to fall by 0.74 kg/m³ for each degree warmer. That's a straight-line approximation for jet fuel. For another fuel, pass its figure to one of the first three calls, as in `expansion: 0.92`.

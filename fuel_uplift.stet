@@ -2,6 +2,9 @@
 
 pub module
 
+import bytes { Bytes }
+import json { Json }
+
 must not panic
 
 pub type Litres = Decimal(3)
@@ -115,8 +118,26 @@ pub fn to_kilograms(volume: Volume, density: PositiveDensity) -> Mass? {
 // and the temperature is the fuel's as it went through the meter.
 pub data Reading { totalizer: Totalizer, density: Density, temperature: Celsius }
 
-// What a reading comes to. The density is at the measured temperature.
-pub data Uplift { reading: Reading, volume: Volume, density: PositiveDensity, mass: Mass }
+// What a reading comes to. The density is at the measured temperature. Other modules can't build or
+// edit one, so `compare` can rely on its figures.
+pub type Uplift {
+  pub readonly reading: Reading,
+  pub readonly expansion: Expansion = jet_expansion,
+  pub readonly volume: Volume,
+  pub readonly density: PositiveDensity,
+  pub readonly mass: Mass,
+}
+  claim @reading.totalizer.volume() == some(@volume), "the volume must be the reading's"
+  claim corrected_density(@reading.density, @reading.temperature, @expansion) == some(@density),
+    "the density must be the reading's"
+  claim to_kilograms(@volume, @density) == some(@mass), "the mass must be the reading's"
+
+// A saved uplift is tested against those claims as it's read back.
+pub Uplift is Json, Bytes
+
+Uplift is Shown {
+  fn text(self) -> Text { "{@mass} kg ({@volume} L at {@density} kg/m³)" }
+}
 
 // Why an uplift couldn't be measured. None of these says whether the right amount was pumped.
 pub type MeterError =
@@ -157,7 +178,7 @@ pub fn Reading.uplift(self, expansion: Expansion = jet_expansion) -> Uplift fail
   volume = @totalizer.volume() else fail :impossible_totalizer(self)
   density = corrected_density(@density, @temperature, expansion) else fail :impossible_fuel(self)
   mass = to_kilograms(volume, density) else fail :too_heavy(self)
-  Uplift { reading: self, volume, density, mass }
+  Uplift { reading: self, expansion, volume, density, mass }
 }
 
 // The link to the trucks' meters, which the importing program provides.
@@ -219,8 +240,8 @@ pub fn Verdict.figures(self) -> Figures {
 
 Figures is Shown {
   fn text(self) -> Text {
-    "meter {@uplift.mass} kg ({@uplift.volume} L at {@uplift.density} kg/m³), "
-      + "gauges {@expected} kg, difference {@difference} kg, tolerance {@tolerance} kg"
+    "meter {@uplift}, gauges {@expected} kg, difference {@difference} kg, "
+      + "tolerance {@tolerance} kg"
   }
 }
 
@@ -294,6 +315,7 @@ pub spec fn Reading.is_possible(self, expansion: Expansion) -> Bool {
 
 pub spec fn Uplift.is_measured_from(self, reading: Reading, expansion: Expansion) -> Bool {
   @reading == reading
+    and @expansion == expansion
     and reading.totalizer.volume() == some(@volume)
     and corrected_density(reading.density, reading.temperature, expansion) == some(@density)
     and to_kilograms(@volume, @density) == some(@mass)

@@ -1,6 +1,6 @@
 // Rules that span more than one call. This file is only here for its proofs, and the package's
 // users can't import it.
-import ./fuel_uplift { Expansion, Reading, Totalizer, Uplift, Volume }
+import ./fuel_uplift { Expansion, Gauges, Reading, Tolerance, Totalizer, Uplift, Volume }
 
 // Wherever the totalizer starts, and whether or not it rolls over, what was pumped is what's read.
 pub proof fn a_rollover_loses_no_fuel(totalizer: Totalizer, pumped: Volume) {
@@ -28,4 +28,15 @@ pub proof fn warmer_fuel_never_weighs_more(a: Reading, b: Reading, expansion: Ex
   claim if measured(a, expansion) is some(cooler) and measured(b, expansion) is some(warmer) {
     if cooler.volume == warmer.volume { warmer.mass <= cooler.mass }
   }
+}
+
+// Wherever an uplift came from, its verdict is on a possible reading, and on what that comes to.
+pub proof fn no_verdict_is_on_made_up_figures(
+  uplift: Uplift,
+  gauges: Gauges,
+  tolerance: Tolerance,
+) {
+  spec judged = fuel_uplift.compare(uplift, gauges, tolerance).figures().uplift
+
+  claim measured(judged.reading, judged.expansion) == some(judged)
 }

@@ -1,0 +1,71 @@
+// These save an uplift and read it back, as a dispatch program that keeps records would.
+import bytes { Bytes }
+import fuel_uplift { Density, Expansion, Kilograms, Litres, Reading, Totalizer, Uplift }
+import json
+
+const sample = Reading {
+  totalizer: Totalizer { before: 995_000, after: 7_500, range: 1_000_000 },
+  density: 800,
+  temperature: 25,
+}
+
+test "an uplift that was saved is read back" {
+  uplift = sample.uplift(each<Expansion>(0, 0.74, 0.92))
+  expect json.try_decode<Uplift>(json.encode(uplift)) == uplift
+  expect bytes.try_decode<Uplift>(bytes.encode(uplift)) == uplift
+}
+
+test "an uplift that was saved without its expansion is read as jet fuel" {
+  saved = json.encode(sample.uplift()).replace(`"expansion":0.740,`, "")
+  expect not saved.contains("expansion")
+  expect json.try_decode<Uplift>(saved) == sample.uplift()
+}
+
+fn complaint(saved: Str) -> Text {
+  _ = json.decode<Uplift>(saved) catch e { return "{e}" }
+  "no complaint"
+}
+
+fn complaint_after_edit(figure: Str, replacement: Str) -> Text {
+  complaint(json.encode(sample.uplift()).replace(figure, replacement))
+}
+
+test "a saved uplift is refused if one of its figures was changed" {
+  expect complaint_after_edit("12500.000", "12500.001").contains("the volume must be the reading's")
+  expect complaint_after_edit("792.600", "792.601").contains("the density must be the reading's")
+  expect complaint_after_edit("0.740", "0.741").contains("the density must be the reading's")
+  expect complaint_after_edit("9907.500", "9907.501").contains("the mass must be the reading's")
+}
+
+test "a saved uplift is refused if its reading is impossible" {
+  saved = `{"reading":{"totalizer":{"before":-5,"after":7,"range":0},"density":800,`
+    + `"temperature":15},"volume":1,"density":800,"mass":8000}`
+  expect complaint(saved).contains("the volume must be the reading's")
+}
+
+// This has the fields of an Uplift, and none of its rules.
+data Lookalike is Bytes {
+  reading: Reading,
+  expansion: Expansion,
+  volume: Litres,
+  density: Density,
+  mass: Kilograms,
+}
+
+test "bytes are read as an uplift only if its figures are the reading's" {
+  honest = Lookalike {
+    reading: sample,
+    expansion: 0.74,
+    volume: 12_500,
+    density: 792.6,
+    mass: 9_907.5,
+  }
+
+  expect bytes.try_decode<Uplift>(bytes.encode(honest)) == sample.uplift()
+  expect bytes.try_decode<Uplift>(bytes.encode(Lookalike { ..honest, mass: 8_000 })) is none
+}
+
+test "an uplift can be printed, and used as a key" {
+  expect "{sample.uplift()}" == "9907.500 kg (12500.000 L at 792.600 kg/m³)"
+  expect Set.of([sample.uplift(), sample.uplift(), sample.uplift(0)]).size == 2
+}
