@@ -60,7 +60,15 @@ The first three fail with a `MeterError` if the meter can't be read, or its read
 
 Only the package can make an `Uplift`, and you can't edit one. You can save it as JSON or bytes, and it's refused when it's read back if its figures aren't what its reading comes to.
 
-All quantities are exact decimals: litres, kilograms, kg/m³ and percentages to three places, and °C to two. A mass or a percentage that's out of range panics, so convert outside input with `Mass.of` or `Percent.of`, which return none for one.
+All quantities are exact decimals: litres, kilograms, kg/m³ and percentages to three places, and °C to two. A `Mass`, a `Percent` or an `Expansion` has a range, and making one that's outside it panics. So read outside input as the type beneath, which has no range, and then convert it with `of`:
+
+| To get | Write |
+|-|-|
+| A `Mass`, from 0 to 10^15 kg | `Mass.of(try Kilograms.read(text))` |
+| A `Percent`, from 0 to 100 | `Percent.of(try Percentage.read(text))` |
+| An `Expansion`, from 0 up | `Expansion.of(try DensityPerDegree.read(text))` |
+
+Each is none if the text isn't a number, is out of range, or would have to be rounded. For input that isn't text, use `units`, `from_float` or `from_decimal` in place of `read`, as in `Percent.of(Percentage.units(2_500))` for 2.5%.
 
 The meter's density is taken to be at 15 °C, and to fall by 0.74 kg/m³ for each degree warmer. That's a straight-line approximation for jet fuel. For another fuel, pass its figure to one of the first three calls, as in `expansion: 0.92`.
 

@@ -28,7 +28,10 @@ pub type PositiveDensity = Density where it > 0
 
 pub type Celsius = Decimal(2)
 
-pub type Percent = Decimal(3) where 0 <= it <= 100
+// Only a Decimal with no range has `read` and the other conversions, so outside input goes through
+// this, as in `Percent.of(try Percentage.read(text))`.
+pub type Percentage = Decimal(3)
+pub type Percent = Percentage where 0 <= it <= 100
 
 // How far an uplift may be from what was expected. Each operator has its own, so there's no
 // default.
@@ -72,8 +75,11 @@ pub fn Totalizer.volume(self) -> Volume? {
   if @after >= @before { @after - @before } else { @range - @before + @after }
 }
 
-// How much a fuel's density falls, in kilograms per cubic metre, for each degree that it warms.
-pub type Expansion = Decimal(3) where it >= 0
+// In kilograms per cubic metre for each degree.
+pub type DensityPerDegree = Decimal(3)
+
+// How much a fuel's density falls for each degree that it warms.
+pub type Expansion = DensityPerDegree where it >= 0
 
 // A typical figure for kerosene jet fuel of about 800 kilograms per cubic metre.
 pub const jet_expansion: Expansion = 0.74
