@@ -93,7 +93,7 @@ test "a flight is held until its meter can be read" with fuel_uplift {
 | Call | What it does |
 |-|-|
 | `Meter.add_truck(truck)` | Adds a truck. You can choose its `totalizer` (0), `range` (1,000,000), `density` (800) and `temperature` (15). |
-| `Meter.pump(truck, litres)` | Makes a delivery from where the last one ended, wrapping at the range. |
+| `Meter.pump(truck, litres)` | Makes a delivery from where the last one ended, wrapping at the range, which has to be positive. |
 | `Meter.set_reading(truck, reading)` | Sets the exact reading, even an impossible one. |
 | `Meter.fail_next(truck, fault, times: 1)` | Queues `:unreachable`, `:still_pumping`, `:meter_fault(code)`, `:garbled` or `:silent`, which times out. |
 

@@ -42,7 +42,13 @@ pub fn FakeMeter.add_truck(
 pub fn FakeMeter.pump(edit self, truck: Str, volume: Volume) {
   edit reading = @readings.get(truck) else panic("add a truck before pumping from it")
   Totalizer { after: start, range, .. } = reading.totalizer
-  reading.totalizer = Totalizer { before: start, after: (start + volume) % range, range }
+  if range <= 0 {
+    panic("set a reading whose range is positive before pumping")
+  }
+
+  // The sum may not fit in 64 bits until it has wrapped.
+  end = (i128(start.units) + i128(volume.units)) % i128(range.units)
+  reading.totalizer = Totalizer { before: start, after: Litres.units(Int(end)), range }
 }
 
 // Has a truck's meter give exactly this reading, even an impossible one. The truck may be new.

@@ -1,6 +1,6 @@
 // These use the package and its stand-in meter as a dispatch program's tests would.
 import fuel_uplift {
-  Fault, Gauges, Litres, Meter, Reading, Tolerance, Totalizer, check_uplift, read_uplift,
+  Fault, Gauges, Litres, Meter, Reading, Tolerance, Totalizer, Volume, check_uplift, read_uplift,
 }
 import tasks
 
@@ -68,6 +68,41 @@ test "each delivery is read back, however the totalizer wraps" (start: u8, deliv
     Meter.pump("T1", Litres(litres))
     uplift = read_uplift("T1")
     expect uplift.volume == Litres(litres) and uplift.mass.units == Int(litres) * 800
+  }
+}
+
+test "the largest totalizer wraps" {
+  range = Litres.units(Int.max_value())
+  Meter.add_truck("T1", totalizer: range - 1, range: range)
+  Meter.pump("T1", 10)
+
+  uplift = read_uplift("T1")
+  expect uplift.reading.totalizer == Totalizer { before: range - 1, after: 9, range }
+  expect uplift.volume == 10
+}
+
+test "the largest delivery wraps a small totalizer" {
+  Meter.add_truck("T1", totalizer: 999, range: 1_000)
+  Meter.pump("T1", Litres.units(Int.max_value()))  // This is 9,223,372,036,854,775.807 L.
+  expect read_uplift("T1").reading.totalizer.after == 774.807
+}
+
+type Range = Litres where it > 0
+
+test "deliveries of any size are read back, modulo any range" (
+  range: Range,
+  short_by: Volume,
+  deliveries: List<Volume>,
+) {
+  // The totalizer starts near its range, and the fuel is so light that no volume is too heavy.
+  var last = range - 0.001 - short_by % range
+  Meter.add_truck("T1", totalizer: last, range: range, density: 1)
+
+  for volume in deliveries {
+    Meter.pump("T1", volume)
+    uplift = read_uplift("T1")
+    expect uplift.reading.totalizer.before == last and uplift.volume == volume % range
+    last = uplift.reading.totalizer.after
   }
 }
 
