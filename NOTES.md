@@ -18,6 +18,7 @@
 - Equal totalizer readings mean that nothing was pumped. A delivery of the whole range or more reads short, since the meter doesn't count its turns.
 - A totalizer reading that's negative, or not below the range, is refused and not wrapped.
 - A density that isn't positive, before or after correction, is refused, and so is a temperature below absolute zero. Figures that are merely unlikely are accepted, and compared like any others.
+- A reading with both an impossible totalizer and impossible fuel is refused for its totalizer.
 - A corrected density or a mass that's exactly halfway is rounded up.
 - A percentage is from 0 to 100. A mass is from 0 to 10^15 kg, so that differences fit in 64 bits, and a reading that comes to more is refused.
 - A saved uplift that names no expansion is read as jet fuel, and is refused if its figures don't fit that.

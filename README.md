@@ -104,6 +104,7 @@ test "a flight is held until its meter can be read" with fuel_uplift {
 - The corrected density is on the straight line, to the nearest 0.001 kg/m³, and the mass is the volume times that, to the nearest gram.
 - At one density and temperature, more litres never come to fewer kilograms. The same litres never weigh more when they're warmer.
 - `check_uplift` reads the named truck's meter once. It gives a verdict exactly when a whole and possible reading comes back, and the verdict is about that reading.
+- When there's no verdict, the `MeterError` is the one for the link's answer. It holds the meter's own fault code, or the reading that was refused.
 - No answer from the link makes the package panic.
 
-Which `MeterError` each fault becomes, the ten-second limit, the wording of messages and the stand-in meter are only tested. Nothing checks how well the straight line fits your fuel.
+The ten-second limit, the wording of messages and the stand-in meter are only tested. Nothing checks how well the straight line fits your fuel.

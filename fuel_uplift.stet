@@ -180,6 +180,7 @@ MeterError is Shown {
 pub fn Reading.uplift(self, expansion: Expansion = jet_expansion) -> Uplift fails MeterError {
   claim succeeds == @is_possible(expansion)
   claim if succeeds { result.is_measured_from(self, expansion) }
+  claim if fails error { error.explains(:ok(self), expansion) }
 
   volume = @totalizer.volume() else fail :impossible_totalizer(self)
   density = corrected_density(@density, @temperature, expansion) else fail :impossible_fuel(self)
@@ -206,7 +207,7 @@ pub fn read_uplift(truck: Str, expansion: Expansion = jet_expansion) -> Uplift f
     if answer is :ok(reading) and reading.is_possible(expansion) {
       succeeds and result.is_measured_from(reading, expansion)
     } else {
-      fails
+      fails error and error.explains(answer, expansion)
     }
   }
 
@@ -239,6 +240,9 @@ pub data Figures {
 pub type Verdict = within_tolerance(Figures) | discrepancy(Figures)
 
 pub fn Verdict.figures(self) -> Figures {
+  // Other claims see a verdict's figures through this, and importers see them by matching.
+  claim self == :within_tolerance(result) or self == :discrepancy(result)
+
   match self {
     :within_tolerance(figures) | :discrepancy(figures) => figures
   }
@@ -304,7 +308,7 @@ pub fn check_uplift(
         and result.figures().uplift.is_measured_from(reading, expansion)
         and result.is_right_for(gauges, tolerance)
     } else {
-      fails
+      fails error and error.explains(answer, expansion)
     }
   }
 
@@ -317,6 +321,26 @@ pub spec fn Reading.is_possible(self, expansion: Expansion) -> Bool {
   @totalizer.volume() is some(volume)
     and corrected_density(@density, @temperature, expansion) is some(density)
     and to_kilograms(volume, density) is not none
+}
+
+// Whether this is the error to report for an answer that gives no uplift.
+pub spec fn MeterError.explains(self, answer: Meter.read, expansion: Expansion) -> Bool {
+  match self {
+    :unknown_truck => answer is :unknown_truck
+    :unreachable => answer is :unreachable
+    :still_pumping => answer is :still_pumping
+    :meter_fault(code) => answer is :meter_fault(reported) and reported == code
+    :timed_out => answer is :timed_out | :cut_short(_)
+    :canceled => answer is :canceled
+    :garbled => answer is :malformed
+    :impossible_totalizer(reading) => answer == :ok(reading) and reading.totalizer.volume() is none
+    :impossible_fuel(reading) => answer == :ok(reading)
+      and corrected_density(reading.density, reading.temperature, expansion) is none
+    :too_heavy(reading) => answer == :ok(reading)
+      and reading.totalizer.volume() is some(volume)
+      and corrected_density(reading.density, reading.temperature, expansion) is some(density)
+      and to_kilograms(volume, density) is none
+  }
 }
 
 pub spec fn Uplift.is_measured_from(self, reading: Reading, expansion: Expansion) -> Bool {

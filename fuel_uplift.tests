@@ -153,6 +153,16 @@ test "an impossible reading is refused, with its figures" {
     == "the reading comes to more than 1000000000000000.000 kg"
 }
 
+test "a bad totalizer is reported ahead of bad fuel" {
+  reading = Reading {
+    ..sample,
+    totalizer: Totalizer { before: -5, after: 7, range: 0 },
+    density: 0,
+  }
+
+  expect reading.uplift() fails :impossible_totalizer(reading)
+}
+
 fn check_sample(before: Mass, after: Mass) -> Verdict {
   Meter.read.answer_next(:ok(sample))
   check_uplift("T1", Gauges { before, after }, usual)
