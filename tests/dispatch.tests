@@ -2,11 +2,17 @@
 import fuel_uplift {
   Fault, Gauges, Litres, Meter, Reading, Tolerance, Totalizer, Volume, check_uplift, read_uplift,
 }
+import sim
 import tasks
 
 with fuel_uplift
 
 const usual = Tolerance { percent: 2, minimum: 100 }
+
+fn outcome_of(truck: Str) -> Text {
+  uplift = read_uplift(truck) catch e { return "{e}" }
+  "{uplift.volume} L"
+}
 
 test "a delivery that wraps the totalizer is checked like any other" {
   Meter.add_truck("T1", totalizer: 995_000, temperature: 25)
@@ -36,6 +42,25 @@ test "a chosen reading is passed on as it is" {
   expect read_uplift("T1") fails :impossible_totalizer(reading)
 }
 
+test "a chosen reading replaces the truck's last one, and leaves its faults waiting" {
+  Meter.add_truck("T1")
+  Meter.pump("T1", 1_000)
+  Meter.fail_next("T1", :still_pumping)
+  totalizer = Totalizer { before: 20, after: 90, range: 100 }
+  Meter.set_reading("T1", Reading { totalizer, density: 715, temperature: 25 })
+
+  expect read_uplift("T1") fails :still_pumping
+  expect read_uplift("T1").volume == 70
+
+  // The next delivery carries on from that reading, with the same fuel.
+  Meter.pump("T1", 30)
+  expect read_uplift("T1").reading == Reading {
+    totalizer: Totalizer { before: 90, after: 20, range: 100 },
+    density: 715,
+    temperature: 25,
+  }
+}
+
 test "faults come in order, only to their own truck, and then pass" {
   Meter.add_truck("T1")
   Meter.add_truck("T2")
@@ -59,7 +84,38 @@ test "a silent meter is given ten seconds" {
   Meter.fail_next("T1", :silent)
   start = Clock.monotonic()
   expect read_uplift("T1") fails :timed_out
-  expect (Clock.monotonic() - start).seconds() == 10
+  expect Clock.monotonic() - start == 10s
+}
+
+test "a silent meter doesn't hold up another stand" {
+  sim.set_max_delay(0ms)
+  for truck in ["T0", "T1"] { Meter.add_truck(truck) }
+  Meter.fail_next("T0", :silent)
+
+  start = Clock.monotonic()
+  outcomes = tasks.map_index(2, stand => (outcome_of("T{stand}"), Clock.monotonic() - start))
+  expect outcomes == [("the meter didn't answer in time", 10s), ("0.000 L", 0s)]
+}
+
+test "a read that's canceled stops waiting, and gives no uplift" {
+  Meter.add_truck("T1")
+  Meter.fail_next("T1", :silent)
+
+  start = Clock.monotonic()
+  (outcome, _) = tasks.race(() => outcome_of("T1"), () => tasks.sleep(1s))
+  expect outcome == "reading the meter was canceled"
+  expect Clock.monotonic() - start == 1s
+}
+
+test "callers that read one truck at once meet each queued fault once" {
+  Meter.add_truck("T1", totalizer: 999_000)
+  Meter.pump("T1", 5_000)
+  Meter.fail_next("T1", :still_pumping)
+  Meter.fail_next("T1", :meter_fault(7))
+
+  outcomes = simulate(only: [], () => tasks.map_index(4, _ => outcome_of("T1")))
+  expect outcomes.sorted()
+    == ["5000.000 L", "5000.000 L", "the meter reports fault 7", "the truck is still pumping"]
 }
 
 test "each delivery is read back, however the totalizer wraps" (start: u8, deliveries: List<u8>) {
