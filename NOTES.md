@@ -4,6 +4,7 @@
 - **What is "the expected uplift"?** The spec mentions the flight plan's order, but only says to compare the meter with the gauges. So the expected uplift is taken to be the change on the gauges. If the meter and the gauges agree on the wrong amount, no discrepancy is raised: comparing with the order is a separate call, which the dispatch program has to make.
 - **How is density corrected?** The spec gives no formula. The meter's density is taken to be at 15 °C, and to fall in a straight line as the fuel warms, by an amount that the caller can choose. An operator who must use a petroleum measurement table needs that table here instead.
 - **What does the link speak?** The spec names no protocol. The package declares the link, and the importing program connects it to its trucks.
+- **Who vouches for a reading that the caller already has?** `reading.uplift()` and `compare` refuse an impossible reading and made-up figures, but a reading doesn't name its truck. So on that path, "that truck's meter" in rule 6 rests on the caller. Only `check_uplift` reads the truck and gives the verdict in one call.
 
 ## Rules that must always hold
 1. A discrepancy is raised exactly when the meter and the gauges differ by more than the tolerance, whichever is higher, and it carries the figures that were compared.

@@ -104,7 +104,15 @@ test "a flight is held until its meter can be read" with fuel_uplift {
 - The corrected density is on the straight line, to the nearest 0.001 kg/m³, and the mass is the volume times that, to the nearest gram.
 - At one density and temperature, more litres never come to fewer kilograms. The same litres never weigh more when they're warmer.
 - `check_uplift` reads the named truck's meter once. It gives a verdict exactly when a whole and possible reading comes back, and the verdict is about that reading.
+- Every `Uplift` holds a possible reading, and the volume, density and mass that it comes to. So `compare` never passes or flags any other figures.
 - When there's no verdict, the `MeterError` is the one for the link's answer. It holds the meter's own fault code, or the reading that was refused.
 - No answer from the link makes the package panic.
 
-The ten-second limit, the wording of messages and the stand-in meter are only tested. Nothing checks how well the straight line fits your fuel.
+The proofs stop at what the package is given:
+- They don't cover your link, or show that its reading is the truck's own. `reading.uplift()` takes any possible reading, and `compare` can't tell which truck or delivery an uplift was for.
+- They cover the verdicts that the package returns. `Verdict` and `Figures` are plain data, so nothing vouches for one that you build or edit.
+- Nothing checks how well the straight line fits your fuel.
+
+These are checked at run time: a saved `Uplift`'s figures as it's read back, and the range of each `Mass`, `Percent` or `Expansion` that your code makes.
+
+These are only tested: the ten-second limit, the default expansion, reads that overlap or are canceled, converting outside input, that a saved uplift reads back the same, the wording of messages, the stand-in meter, the demo and the two example files above.
