@@ -143,6 +143,20 @@ test "the largest delivery wraps a small totalizer" {
   expect read_uplift("T1").reading.totalizer.after == 774.807
 }
 
+test "a delivery wraps into the range, even from a reading that was outside it" {
+  after = each<Litres>(-25_000, -5_000, 15_000)
+  totalizer = Totalizer { before: 0, after, range: 10_000 }
+  Meter.set_reading("T1", Reading { totalizer, density: 800, temperature: 15 })
+
+  // This delivery starts from the impossible reading, so only the next one can be read.
+  Meter.pump("T1", 1_000)
+  expect read_uplift("T1") fails :impossible_totalizer(_)
+
+  Meter.pump("T1", 2_000)
+  expect read_uplift("T1").reading.totalizer
+    == Totalizer { before: 6_000, after: 8_000, range: 10_000 }
+}
+
 type Range = Litres where it > 0
 
 test "deliveries of any size are read back, modulo any range" (
