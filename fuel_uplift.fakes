@@ -46,8 +46,8 @@ pub fn FakeMeter.pump(edit self, truck: Str, volume: Volume) {
     panic("set a reading whose range is positive before pumping")
   }
 
-  // The sum may not fit in 64 bits until it has wrapped.
-  end = (i128(start.units) + i128(volume.units)) % i128(range.units)
+  // The sum may not fit in 64 bits until it has wrapped, and a chosen reading may be negative.
+  end = (i128(start.units) + i128(volume.units)).floor_mod(i128(range.units))
   reading.totalizer = Totalizer { before: start, after: Litres.units(Int(end)), range }
 }
 
