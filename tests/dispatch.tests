@@ -79,6 +79,12 @@ test "faults come in order, only to their own truck, and then pass" {
   expect read_uplift("T1").mass == 800
 }
 
+test "a meter can be down for more reads than a test will ever make" {
+  Meter.add_truck("T1")
+  Meter.fail_next("T1", :unreachable, times: 1_000_000_000)
+  for _ in 0..3 { expect read_uplift("T1") fails :unreachable }
+}
+
 test "a silent meter is given ten seconds" {
   Meter.add_truck("T1")
   Meter.fail_next("T1", :silent)
