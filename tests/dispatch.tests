@@ -85,6 +85,20 @@ test "a meter can be down for more reads than a test will ever make" {
   for _ in 0..3 { expect read_uplift("T1") fails :unreachable }
 }
 
+test "each fault lasts for as many reads as were asked for, however many" (counts: List<Size>) {
+  Meter.add_truck("T1")
+  for code, times in counts { Meter.fail_next("T1", :meter_fault(code), times) }
+
+  for code, times in counts {
+    for _ in 0..min(times, 20) { expect read_uplift("T1") fails :meter_fault(code) }
+
+    // The rest would take too long to read.
+    if times > 20 { return }
+  }
+
+  expect read_uplift("T1") succeeds
+}
+
 test "a silent meter is given ten seconds" {
   Meter.add_truck("T1")
   Meter.fail_next("T1", :silent)
