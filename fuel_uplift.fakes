@@ -9,9 +9,11 @@ pub type Fault =
   | silent  // The caller waits until the link's time limit.
   | garbled
 
+data QueuedFault { fault: Fault, times: Size } where times > 0
+
 pub shared type FakeMeter {
   readings: Map<Text, Reading> = Map(),
-  faults: Map<Text, Deque<Fault>> = Map(),
+  faults: Map<Text, Deque<QueuedFault>> = Map(),
 }
 
 pub fn FakeMeter.new() -> FakeMeter { FakeMeter {} }
@@ -56,14 +58,21 @@ pub fn FakeMeter.set_reading(edit self, truck: Str, reading: Reading) { @reading
 
 // Makes the next reads of a truck fail, after any faults that are already waiting for it.
 pub fn FakeMeter.fail_next(edit self, truck: Str, fault: Fault, times: Size = 1) {
-  for _ in 0..times { @faults.get_or_insert(truck, Deque()).push_back(fault) }
+  if times > 0 {
+    @faults.get_or_insert(truck, Deque()).push_back(QueuedFault { fault, times })
+  }
+}
+
+fn FakeMeter.pop_fault(edit self, truck: Str) -> Fault? {
+  edit waiting = @faults.get(truck) else return none
+  QueuedFault { fault, times } = try waiting.pop_front()
+  if times > 1 { waiting.push_front(QueuedFault { fault, times: times - 1 }) }
+  fault
 }
 
 pub FakeMeter is Meter {
   fn read(edit self, truck: Str) -> Meter.read {
-    if edit @faults.get(truck) is some(waiting) and waiting.pop_front() is some(fault) {
-      return answer_with(fault)
-    }
+    if @pop_fault(truck) is some(fault) { return answer_with(fault) }
 
     reading = @readings.get(truck) else return :unknown_truck
 
