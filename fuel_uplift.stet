@@ -335,6 +335,7 @@ pub spec fn MeterError.explains(self, answer: Meter.read, expansion: Expansion) 
     :garbled => answer is :malformed
     :impossible_totalizer(reading) => answer == :ok(reading) and reading.totalizer.volume() is none
     :impossible_fuel(reading) => answer == :ok(reading)
+      and reading.totalizer.volume() is not none
       and corrected_density(reading.density, reading.temperature, expansion) is none
     :too_heavy(reading) => answer == :ok(reading)
       and reading.totalizer.volume() is some(volume)
