@@ -1,6 +1,7 @@
 // These use the package and its stand-in meter as a dispatch program's tests would.
 import fuel_uplift {
-  Fault, Gauges, Litres, Meter, Reading, Tolerance, Totalizer, Volume, check_uplift, read_uplift,
+  Celsius, Density, Fault, Gauges, Litres, Meter, Reading, Tolerance, Totalizer, Volume,
+  check_uplift, read_uplift,
 }
 import sim
 import tasks
@@ -40,6 +41,14 @@ test "a chosen reading is passed on as it is" {
 
   Meter.set_reading("T1", reading)
   expect read_uplift("T1") fails :impossible_totalizer(reading)
+}
+
+test "a truck's fuel is passed on as it was chosen" (density: Density, temperature: Celsius) {
+  Meter.add_truck("T1", density: density, temperature: temperature)
+  Meter.pump("T1", 1_000)
+
+  totalizer = Totalizer { before: 0, after: 1_000, range: 1_000_000 }
+  expect Meter.read("T1") == :ok(Reading { totalizer, density, temperature })
 }
 
 test "a chosen reading replaces the truck's last one, and leaves its faults waiting" {
@@ -201,6 +210,14 @@ test "a whole turn of the totalizer can't be read, so the gauges raise a discrep
   Meter.pump("T1", 12_500)
   expect read_uplift("T1").volume == 2_500
   expect check_uplift("T1", Gauges { before: 0, after: 10_000 }, usual) is :discrepancy(_)
+}
+
+test "a simulation can put the meter out of reach for one read" {
+  Meter.add_truck("T1")
+  outcomes =
+    simulate(replay: "error(reach_the_meter, 1)", () => { (outcome_of("T1"), outcome_of("T1")) })
+
+  expect outcomes == ("the meter can't be reached", "0.000 L")
 }
 
 test "stands that check at once get their own truck's verdict or none, whatever fails" {
