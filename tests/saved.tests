@@ -1,7 +1,8 @@
 // These save an uplift and read it back, as a dispatch program that keeps records would.
 import bytes { Bytes }
+import codec
 import fuel_uplift { Density, Expansion, Kilograms, Litres, Reading, Totalizer, Uplift }
-import json
+import json { Json }
 
 const sample = Reading {
   totalizer: Totalizer { before: 995_000, after: 7_500, range: 1_000_000 },
@@ -19,6 +20,43 @@ test "an uplift that was saved without its expansion is read as jet fuel" {
   saved = json.encode(sample.uplift()).replace(`"expansion":0.740,`, "")
   expect not saved.contains("expansion")
   expect json.try_decode<Uplift>(saved) == sample.uplift()
+}
+
+// The package wrote these before an uplift had an expansion. They're the sample at 0.74 and 0.92.
+const early_jet_fuel = "846f472277c579a6e71a20bcbe1a18180c83c740227761b419c4091a00350c83"
+  + "a7667bc70ef61ae070721bc07e4e3b1b00ca9a3b1a2c2d97"
+
+const early_other_fuel = "846f472277c579a6e71a20bcbe1a10110c83c740227761b419c4091a00350c83"
+  + "a7667bc70ef61ae070721bc07e4e3b1b00ca9a3b1a48d596"
+
+fn from_hex(hex: Str) -> List<u8> { codec.from_hex(hex) else panic("that's hex") }
+
+test "bytes that were saved without an expansion are read as jet fuel, or refused" {
+  expect bytes.try_decode<Uplift>(from_hex(early_jet_fuel)) == sample.uplift()
+  expect bytes.try_decode<Uplift>(from_hex(early_other_fuel)) is none
+}
+
+data EarlyUplift is Json, Bytes {
+  reading: Reading,
+  volume: Litres,
+  density: Density,
+  mass: Kilograms,
+}
+
+test "another fuel's uplift that was saved without its expansion can be worked out again" {
+  early =
+    bytes.try_decode<EarlyUplift>(from_hex(early_other_fuel)) else panic("it has those fields")
+  expect early.reading == sample and early.reading.uplift(0.92).mass == early.mass
+
+  saved = json.encode(sample.uplift(0.92)).replace(`"expansion":0.920,`, "")
+  expect json.try_decode<Uplift>(saved) is none
+  expect json.try_decode<EarlyUplift>(saved) == early
+}
+
+test "any uplift that's saved reads back the same" (reading: Reading, expansion: Expansion) {
+  uplift = reading.uplift(expansion) catch _ { return }
+  expect json.try_decode<Uplift>(json.encode(uplift)) == uplift
+  expect bytes.try_decode<Uplift>(bytes.encode(uplift)) == uplift
 }
 
 fn complaint(saved: Str) -> Text {
