@@ -24,6 +24,17 @@ test "a flight is held if the meter and the gauges agree on less than was ordere
     .starts_with("hold, 9000.000 kg was ordered")
 }
 
+// The gauges are 150 kg over the meter, so comparing them with the order would clear both.
+test "the metered mass may be 2% of the order away from it, and no more" with fuel_uplift {
+  Meter.add_truck("T1")
+  Meter.pump("T1", 12_250)  // This is 9,800 kg.
+  flight = Flight { ..sample_flight, gauges: Gauges { before: 0, after: 9_950 } }
+
+  expect clearance(Flight { ..flight, ordered: 10_000 }).starts_with("cleared")
+  expect clearance(Flight { ..flight, ordered: 10_000.001 })
+    .starts_with("hold, 10000.001 kg was ordered")
+}
+
 test "the demo clears one flight and holds two" {
   var stdout = FakeStdout.new()
   with Console = edit stdout, Log = FakeLog.new() { main() }
