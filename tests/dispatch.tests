@@ -240,3 +240,28 @@ test "stands that check at once get their own truck's verdict or none, whatever 
     expect (verdict is :within_tolerance(_)) == (stand == 1)
   }
 }
+
+// A link that's still waiting for its truck when it's interrupted, and then gives this answer.
+type InterruptedLink { answer: Meter.read }
+
+InterruptedLink is Meter {
+  fn read(self, _truck: Str) -> Meter.read {
+    _ = tasks.sleep(1h)
+    @answer
+  }
+}
+
+fn outcome_if_canceled(take answer: Meter.read) -> Text {
+  with Meter = InterruptedLink { answer } {
+    tasks.race(() => outcome_of("T1"), () => tasks.sleep(1s)).0
+  }
+}
+
+test "a canceled read is reported as one only if the link says so" {
+  totalizer = Totalizer { before: 0, after: 10, range: 100 }
+  reading = Reading { totalizer, density: 800, temperature: 15 }
+
+  expect outcome_if_canceled(:canceled) == "reading the meter was canceled"
+  expect outcome_if_canceled(:unreachable) == "the meter didn't answer in time"
+  expect outcome_if_canceled(:ok(reading)) == "the meter didn't answer in time"
+}
