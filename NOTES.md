@@ -4,7 +4,10 @@
 - **What is "the expected uplift"?** The spec mentions the flight plan's order, but only says to compare the meter with the gauges. So the expected uplift is taken to be the change on the gauges. If the meter and the gauges agree on the wrong amount, no discrepancy is raised: comparing with the order is a separate call, which the dispatch program has to make.
 - **How is density corrected?** The spec gives no formula. The meter's density is taken to be at 15 °C, and to fall in a straight line as the fuel warms, by an amount that the caller can choose. An operator who must use a petroleum measurement table needs that table here instead.
 - **What does the link speak?** The spec names no protocol. The package declares the link, and the importing program connects it to its trucks.
-- **Who vouches for a reading that the caller already has?** `reading.uplift()` and `compare` refuse an impossible reading and made-up figures, but a reading doesn't name its truck. So on that path, "that truck's meter" in rule 6 rests on the caller. Only `check_uplift` reads the truck and gives the verdict in one call.
+- **Who vouches for a reading that the caller already has?** `reading.uplift()` and `compare` refuse an impossible reading and made-up figures, but a reading doesn't name its truck. So on that path, "that truck's meter" in rule 6 rests on the caller. Only `check_uplift` reads the truck and gives the verdict in one call. Nor does a reading name its delivery, so one delivery can clear two aircraft whose gauges rose alike.
+- **Should unlikely fuel be refused?** The spec gives no limits, so only impossible figures are. If a link sends the density in kg/L, 10,000 L come to 8 kg, and pass against gauges that didn't move. Refusing that needs the operator's limits for density and temperature.
+- **Should a canceled read always be reported as canceled?** It's reported as a timeout unless the link itself answers `:canceled`. To tell the two apart, the package would need every importer to grant it `tasks`.
+- **Does anyone hold uplifts of another fuel that were saved without an expansion?** Those are refused, since the package would have to guess it. Their owner can read them into a record of `reading`, `volume`, `density` and `mass`, and call `reading.uplift(expansion)`, as tests/saved.tests does.
 
 ## Rules that must always hold
 1. A discrepancy is raised exactly when the meter and the gauges differ by more than the tolerance, whichever is higher, and it carries the figures that were compared.
@@ -23,4 +26,4 @@
 - A corrected density or a mass that's exactly halfway is rounded up.
 - A percentage is from 0 to 100. A mass is from 0 to 10^15 kg, so that differences fit in 64 bits, and a reading that comes to more is refused.
 - A saved uplift that names no expansion is read as jet fuel, and is refused if its figures don't fit that.
-- An answer that the link gives after it was interrupted is dropped, and reported as a timeout.
+- If the stand-in's last reading was outside its range, the next delivery starts there and is refused, but it ends inside the range.

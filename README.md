@@ -46,7 +46,7 @@ That prints:
 
     hold: meter 9907.500 kg (12500.000 L at 792.600 kg/m³), gauges 10500.000 kg, difference -592.500 kg, tolerance 210.000 kg
 
-[demo/main.stet](demo/main.stet) is a longer program to start from, which also checks the uplift against the flight plan's order.
+A verdict only says whether the meter and the gauges agree, so this example clears an aircraft that got no fuel at all. For a dispatch program, start from [demo/main.stet](demo/main.stet), which also checks the uplift against the flight plan's order.
 
 | Call | What it does |
 |-|-|
@@ -56,9 +56,11 @@ That prints:
 | `compare(uplift, gauges, tolerance)` | Gives the verdict on an uplift that you already have. |
 | `tolerance.is_exceeded(mass, expected)` | Tests any mass against any expected one, such as the order. |
 
-The first three fail with a `MeterError` if the meter can't be read, or its reading is impossible. The link gets ten seconds to answer, and nothing is retried. A meter gives its truck's latest delivery, so read it before that truck fuels another aircraft.
+The first three fail with a `MeterError` if the meter can't be read, or its reading is impossible. Nothing is retried. A meter gives its truck's latest delivery, so read it before that truck fuels another aircraft.
 
-Only the package can make an `Uplift`, and you can't edit one. You can save it as JSON or bytes, and it's refused when it's read back if its figures aren't what its reading comes to.
+Your link's waits are interrupted after ten seconds, or when the read is canceled. Have it answer `:canceled` then, since any other answer is reported as a timeout. Work that can't be interrupted isn't held to the limit, and its answer is used.
+
+Only the package can make an `Uplift`, and you can't edit one. You can save it as JSON or bytes, and it's refused when it's read back if its figures aren't what its reading comes to. A `Verdict` can't be saved, so save its uplift, gauges and tolerance, and `compare` them again.
 
 All quantities are exact decimals: litres, kilograms, kg/m³ and percentages to three places, and °C to two. A `Mass`, a `Percent` or an `Expansion` has a range, and making one that's outside it panics. So read outside input as the type beneath, which has no range, and then convert it with `of`:
 
@@ -95,14 +97,16 @@ test "a flight is held until its meter can be read" with fuel_uplift {
 | `Meter.add_truck(truck)` | Adds a truck. You can choose its `totalizer` (0), `range` (1,000,000), `density` (800) and `temperature` (15). |
 | `Meter.pump(truck, litres)` | Makes a delivery from where the last one ended, wrapping at the range, which has to be positive. |
 | `Meter.set_reading(truck, reading)` | Sets the exact reading, even an impossible one. |
-| `Meter.fail_next(truck, fault, times: 1)` | Queues `:unreachable`, `:still_pumping`, `:meter_fault(code)`, `:garbled` or `:silent`, which times out. |
+| `Meter.fail_next(truck, fault, times: 1)` | Queues `:unreachable`, `:still_pumping`, `:meter_fault(code)`, `:garbled` or `:silent`, which times out. To keep a meter down, make `times` as large as you like. |
+
+Inside `simulate`, the stand-in also answers `:unreachable` by itself.
 
 ## What's proved
 - The tolerance is the larger of the fixed minimum and the percentage of the change on the gauges, rounded down to a gram. That rounding never changes a verdict.
 - A discrepancy is raised exactly when the difference, either way, exceeds the tolerance. Every verdict holds the figures that were compared.
 - The volume is the after reading minus the before reading, modulo the totalizer's range. So any delivery smaller than the range is read exactly, through a rollover too.
 - The corrected density is on the straight line, to the nearest 0.001 kg/m³, and the mass is the volume times that, to the nearest gram.
-- At one density and temperature, more litres never come to fewer kilograms. The same litres never weigh more when they're warmer.
+- At one density and temperature, more litres never come to fewer kilograms. The same litres of one fuel never weigh more when they're warmer.
 - `check_uplift` reads the named truck's meter once. It gives a verdict exactly when a whole and possible reading comes back, and the verdict is about that reading.
 - Every `Uplift` holds a possible reading, and the volume, density and mass that it comes to. So `compare` never passes or flags any other figures.
 - When there's no verdict, the `MeterError` is the one for the link's answer. It holds the meter's own fault code, or the reading that was refused.
@@ -111,8 +115,9 @@ test "a flight is held until its meter can be read" with fuel_uplift {
 The proofs stop at what the package is given:
 - They don't cover your link, or show that its reading is the truck's own. `reading.uplift()` takes any possible reading, and `compare` can't tell which truck or delivery an uplift was for.
 - They cover the verdicts that the package returns. `Verdict` and `Figures` are plain data, so nothing vouches for one that you build or edit.
+- Possible doesn't mean likely. A density sent as 0.8, in kg/L, is accepted, and so is a temperature in °F.
 - Nothing checks how well the straight line fits your fuel.
 
 These are checked at run time: a saved `Uplift`'s figures as it's read back, and the range of each `Mass`, `Percent` or `Expansion` that your code makes.
 
-These are only tested: the ten-second limit, the default expansion, reads that overlap or are canceled, converting outside input, that a saved uplift reads back the same, the wording of messages, the stand-in meter, the demo and the two example files above.
+These are only tested: the ten-second limit, that the largest mass is 10^15 kg, the default expansion, reads that overlap or are canceled, converting outside input, that a saved uplift reads back the same, the wording of messages, the stand-in meter, the demo and the two example files above.
