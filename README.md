@@ -58,7 +58,7 @@ A verdict only says whether the meter and the gauges agree, so this example clea
 
 The first three fail with a `MeterError` if the meter can't be read, or its reading is impossible. Nothing is retried. A meter gives its truck's latest delivery, so read it before that truck fuels another aircraft.
 
-Your link's waits are interrupted after ten seconds, or when the read is canceled. Have it answer `:canceled` then, since any other answer is reported as a timeout. Work that can't be interrupted isn't held to the limit, and its answer is used.
+Your link's waits are interrupted after ten seconds, or when the read is canceled. Have it answer `:canceled` then. Any other answer is dropped and reported as a timeout, even if the read was canceled. Work that can't be interrupted isn't held to the limit, and its answer is used.
 
 Only the package can make an `Uplift`, and you can't edit one. You can save it as JSON or bytes, and it's refused when it's read back if its figures aren't what its reading comes to. A `Verdict` can't be saved, so save its uplift, gauges and tolerance, and `compare` them again.
 
