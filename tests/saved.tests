@@ -53,6 +53,37 @@ test "another fuel's uplift that was saved without its expansion can be worked o
   expect json.try_decode<EarlyUplift>(saved) == early
 }
 
+// The package wrote these before it had limits on a reading. Each is 10,000 L, of fuel whose
+// density was sent as 0.8 at 15 °C, and of avgas.
+const saved_light_json =
+  `{"reading":{"totalizer":{"before":0.000,"after":10000.000,"range":1000000.000},`
+    + `"density":0.800,"temperature":15.00},`
+    + `"expansion":0.740,"volume":10000.000,"density":0.800,"mass":8.000}`
+
+const saved_light_bytes = "856f472277c579f2a8a6e71a80969819200383c740227761b419dc0519200383"
+  + "a7667bc70ef61a809698001b00ca9a3b19e40219401f"
+
+const saved_avgas_json =
+  `{"reading":{"totalizer":{"before":0.000,"after":10000.000,"range":1000000.000},`
+    + `"density":720.000,"temperature":25.00},`
+    + `"expansion":0.920,"volume":10000.000,"density":710.800,"mass":7108.000}`
+
+const saved_avgas_bytes = "856f472277c579f2a8a6e71a8096981a90d80a83c740227761b419c4091a80fc"
+  + "0a83a7667bc70ef61a809698001b00ca9a3b1998031aa0756c"
+
+test "an uplift that was saved with a reading outside the limits is refused" {
+  expect json.try_decode<Uplift>(saved_light_json) is none
+  expect bytes.try_decode<Uplift>(from_hex(saved_light_bytes)) is none
+}
+
+test "an uplift that was saved with a reading inside the limits reads back, and saves the same" {
+  uplift = json.decode<Uplift>(saved_avgas_json)
+  expect uplift.mass == 7_108
+  expect bytes.try_decode<Uplift>(from_hex(saved_avgas_bytes)) == uplift
+  expect json.encode(uplift) == saved_avgas_json
+  expect bytes.encode(uplift) == from_hex(saved_avgas_bytes)
+}
+
 test "any uplift that's saved reads back the same" (reading: Reading, expansion: Expansion) {
   uplift = reading.uplift(expansion) catch _ { return }
   expect json.try_decode<Uplift>(json.encode(uplift)) == uplift
