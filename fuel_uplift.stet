@@ -124,6 +124,19 @@ pub fn to_kilograms(volume: Volume, density: PositiveDensity) -> Mass? {
 // and the temperature is the fuel's as it went through the meter.
 pub data Reading { totalizer: Totalizer, density: Density, temperature: Celsius }
 
+// No aircraft fuel gives figures outside these limits, so a link that sends them is at fault, most
+// likely in its units. They're for the meter's own figures, and not for a corrected density.
+const min_density: Density = 600
+const max_density: Density = 1_000
+const min_temperature: Celsius = -60
+const max_temperature: Celsius = 70
+
+fn Reading.is_within_limits(self) -> Bool {
+  claim result == (600 <= @density <= 1_000 and -60 <= @temperature <= 70)
+
+  min_density <= @density <= max_density and min_temperature <= @temperature <= max_temperature
+}
+
 // What a reading comes to. The density is at the measured temperature. Other modules can't build or
 // edit one, so `compare` can rely on its figures.
 pub type Uplift {
@@ -319,6 +332,7 @@ pub fn check_uplift(
 
 pub spec fn Reading.is_possible(self, expansion: Expansion) -> Bool {
   @totalizer.volume() is some(volume)
+    and @is_within_limits()
     and corrected_density(@density, @temperature, expansion) is some(density)
     and to_kilograms(volume, density) is not none
 }
@@ -336,9 +350,11 @@ pub spec fn MeterError.explains(self, answer: Meter.read, expansion: Expansion) 
     :impossible_totalizer(reading) => answer == :ok(reading) and reading.totalizer.volume() is none
     :impossible_fuel(reading) => answer == :ok(reading)
       and reading.totalizer.volume() is not none
-      and corrected_density(reading.density, reading.temperature, expansion) is none
+      and (not reading.is_within_limits()
+        or corrected_density(reading.density, reading.temperature, expansion) is none)
     :too_heavy(reading) => answer == :ok(reading)
       and reading.totalizer.volume() is some(volume)
+      and reading.is_within_limits()
       and corrected_density(reading.density, reading.temperature, expansion) is some(density)
       and to_kilograms(volume, density) is none
   }

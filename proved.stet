@@ -40,3 +40,26 @@ pub proof fn no_verdict_is_on_made_up_figures(
 
   claim measured(judged.reading, judged.expansion) == some(judged)
 }
+
+// Wherever an uplift came from, and whatever its expansion, its verdict is on figures that an
+// aircraft fuel could give.
+pub proof fn no_verdict_is_on_figures_outside_the_limits(
+  uplift: Uplift,
+  gauges: Gauges,
+  tolerance: Tolerance,
+) {
+  spec reading = fuel_uplift.compare(uplift, gauges, tolerance).figures().uplift.reading
+
+  claim 600 <= reading.density <= 1_000 and -60 <= reading.temperature <= 70
+}
+
+// Whatever density and temperature a link sends, litres that never showed up on the gauges don't
+// pass, beyond two for each kilogram of the fixed minimum. A far greater expansion than jet fuel's
+// or avgas's could still make them weigh next to nothing.
+pub proof fn missing_litres_never_pass(uplift: Uplift, gauges: Gauges, tolerance: Tolerance) {
+  require uplift.expansion <= 1.5 and gauges.after <= gauges.before
+
+  claim if uplift.volume.units > 2 * tolerance.minimum.units {
+    fuel_uplift.compare(uplift, gauges, tolerance) is :discrepancy(_)
+  }
+}

@@ -1,7 +1,10 @@
 // These save an uplift and read it back, as a dispatch program that keeps records would.
 import bytes { Bytes }
 import codec
-import fuel_uplift { Density, Expansion, Kilograms, Litres, Reading, Totalizer, Uplift }
+import fuel_uplift {
+  Celsius, Density, Expansion, Kilograms, Litres, Reading, Totalizer, Uplift, corrected_density,
+  to_kilograms,
+}
 import json { Json }
 
 const sample = Reading {
@@ -113,7 +116,7 @@ test "a saved uplift is refused if its reading is impossible" {
 }
 
 // This has the fields of an Uplift, and none of its rules.
-data Lookalike is Bytes {
+data Lookalike is Json, Bytes {
   reading: Reading,
   expansion: Expansion,
   volume: Litres,
@@ -132,6 +135,39 @@ test "bytes are read as an uplift only if its figures are the reading's" {
 
   expect bytes.try_decode<Uplift>(bytes.encode(honest)) == sample.uplift()
   expect bytes.try_decode<Uplift>(bytes.encode(Lookalike { ..honest, mass: 8_000 })) is none
+}
+
+// Saves the right figures for this fuel, and expects them to read back only if it's within limits.
+fn expect_read_back_within_limits(density: Density, temperature: Celsius, expansion: Expansion) {
+  reading = Reading { ..sample, density, temperature }
+  corrected = corrected_density(density, temperature, expansion) else return
+  mass = to_kilograms(12_500, corrected) else return
+  saved = Lookalike { reading, expansion, volume: 12_500, density: corrected, mass }
+
+  is_within = 600 <= density <= 1_000 and -60 <= temperature <= 70
+  expected = if is_within { some(reading.uplift(expansion)) } else { none }
+  expect json.try_decode<Uplift>(json.encode(saved)) == expected
+  expect bytes.try_decode<Uplift>(bytes.encode(saved)) == expected
+}
+
+test "the limits on a saved reading include both ends" {
+  expect_read_back_within_limits(
+    each<Density>(599.999, 600, 1_000, 1_000.001),
+    each<Celsius>(-60.01, -60, 70, 70.01),
+    each<Expansion>(0, 0.74, 0.92),
+  )
+}
+
+test "a saved uplift of any fuel reads back only within the limits" (
+  density: Density,
+  temperature: Celsius,
+  expansion: Expansion,
+) {
+  expect_read_back_within_limits(density, temperature, expansion)
+
+  // Few drawn figures are within a limit, so each is also tried beside one that is.
+  expect_read_back_within_limits(density, 15, expansion)
+  expect_read_back_within_limits(800, temperature, expansion)
 }
 
 test "an uplift can be printed, and used as a key" {
