@@ -5,7 +5,6 @@
 - **How is density corrected?** The spec gives no formula. The meter's density is taken to be at 15 °C, and to fall in a straight line as the fuel warms, by an amount that the caller can choose. An operator who must use a petroleum measurement table needs that table here instead.
 - **What does the link speak?** The spec names no protocol. The package declares the link, and the importing program connects it to its trucks.
 - **Who vouches for a reading that the caller already has?** `reading.uplift()` and `compare` refuse an impossible reading and made-up figures, but a reading doesn't name its truck. So on that path, "that truck's meter" in rule 6 rests on the caller. Only `check_uplift` reads the truck and gives the verdict in one call. Nor does a reading name its delivery, so one delivery can clear two aircraft whose gauges rose alike.
-- **Should unlikely fuel be refused?** The spec gives no limits, so only impossible figures are. If a link sends the density in kg/L, 10,000 L come to 8 kg, and pass against gauges that didn't move. Refusing that needs the operator's limits for density and temperature.
 - **Should a canceled read always be reported as canceled?** It's reported as a timeout unless the link itself answers `:canceled`. To tell the two apart, the package would need every importer to grant it `tasks`.
 - **Does anyone hold uplifts of another fuel that were saved without an expansion?** Those are refused, since the package would have to guess it. Their owner can read them into a record of `reading`, `volume`, `density` and `mass`, and call `reading.uplift(expansion)`, as tests/saved.tests does.
 
@@ -16,13 +15,15 @@
 4. At one density and temperature, more litres never come to fewer kilograms.
 5. The same litres never weigh more when the fuel is warmer.
 6. An uplift is never passed, or flagged, unless that truck's meter gave a whole and possible reading. The figures that are compared are what that reading comes to.
+7. No uplift is passed or flagged, by any route, unless the meter's density is from 600 to 1,000 kg/m³ and its temperature is from -60 to 70 °C. That covers a saved uplift too. The limits refuse no reading that's inside them, whatever its corrected density.
 
 ## Other rules
 - If the gauges fell, the expected uplift is negative, and the tolerance is the fixed minimum.
 - Equal totalizer readings mean that nothing was pumped. A delivery of the whole range or more reads short, since the meter doesn't count its turns.
 - A totalizer reading that's negative, or not below the range, is refused and not wrapped.
-- A density that isn't positive, before or after correction, is refused, and so is a temperature below absolute zero. Figures that are merely unlikely are accepted, and compared like any others.
-- A reading with both an impossible totalizer and impossible fuel is refused for its totalizer.
+- A reading inside the limits is still refused as impossible fuel if its expansion leaves no positive density, or one too large to hold. That message doesn't give the limits.
+- Called directly, `corrected_density` refuses a density that isn't positive, before or after correction, and a temperature below absolute zero.
+- A bad totalizer is reported ahead of bad fuel, and bad fuel ahead of too great a mass.
 - A corrected density or a mass that's exactly halfway is rounded up.
 - A percentage is from 0 to 100. A mass is from 0 to 10^15 kg, so that differences fit in 64 bits, and a reading that comes to more is refused.
 - A saved uplift that names no expansion is read as jet fuel, and is refused if its figures don't fit that.

@@ -58,9 +58,13 @@ A verdict only says whether the meter and the gauges agree, so this example clea
 
 The first three fail with a `MeterError` if the meter can't be read, or its reading is impossible. Nothing is retried. A meter gives its truck's latest delivery, so read it before that truck fuels another aircraft.
 
+The meter's density, at 15 °C, has to be from 600 to 1,000 kg/m³, and its temperature from -60 to 70 °C. Both ends are allowed, for every fuel and expansion. Any other reading fails with `:impossible_fuel(reading)`, even if nothing was pumped, and the message gives its figures and the limits. The limits are on the meter's own figures, so a corrected density may lie outside them, and `corrected_density` and `to_kilograms` don't apply them.
+
+**The limits can't catch every wrong unit.** A temperature of up to 70 °F can lie inside them, and nothing in the reading shows it. The package never guesses at units, so 59 °F is taken as 59 °C, and 10,000 L of density 800 come to 7,674.4 kg where they should be 8,000. Have your link send kg/m³ and °C.
+
 Your link's waits are interrupted after ten seconds, or when the read is canceled. Have it answer `:canceled` then. Any other answer is dropped and reported as a timeout, even if the read was canceled. Work that can't be interrupted isn't held to the limit, and its answer is used.
 
-Only the package can make an `Uplift`, and you can't edit one. You can save it as JSON or bytes, and it's refused when it's read back if its figures aren't what its reading comes to. A `Verdict` can't be saved, so save its uplift, gauges and tolerance, and `compare` them again.
+Only the package can make an `Uplift`, and you can't edit one. You can save it as JSON or bytes, and it's refused when it's read back if its reading is outside the limits, or its figures aren't what that reading comes to. A `Verdict` can't be saved, so save its uplift, gauges and tolerance, and `compare` them again.
 
 All quantities are exact decimals: litres, kilograms, kg/m³ and percentages to three places, and °C to two. A `Mass`, a `Percent` or an `Expansion` has a range, and making one that's outside it panics. So read outside input as the type beneath, which has no range, and then convert it with `of`:
 
@@ -108,16 +112,18 @@ Inside `simulate`, the stand-in also answers `:unreachable` by itself.
 - The corrected density is on the straight line, to the nearest 0.001 kg/m³, and the mass is the volume times that, to the nearest gram.
 - At one density and temperature, more litres never come to fewer kilograms. The same litres of one fuel never weigh more when they're warmer.
 - `check_uplift` reads the named truck's meter once. It gives a verdict exactly when a whole and possible reading comes back, and the verdict is about that reading.
+- A reading outside the limits never becomes an uplift, and no verdict is on one. A reading inside them is refused only for its totalizer, a corrected density that isn't positive or is too large to hold, or too great a mass.
+- If the gauges didn't rise, an uplift of more than two litres for each kilogram of the fixed minimum never passes, with any expansion up to 1.5.
 - Every `Uplift` holds a possible reading, and the volume, density and mass that it comes to. So `compare` never passes or flags any other figures.
-- When there's no verdict, the `MeterError` is the one for the link's answer. It holds the meter's own fault code, or the reading that was refused.
+- When there's no verdict, the `MeterError` is the one for the link's answer. It holds the meter's own fault code, or the reading that was refused. A bad totalizer is reported ahead of bad fuel, and bad fuel ahead of too great a mass.
 - No answer from the link makes the package panic.
 
 The proofs stop at what the package is given:
 - They don't cover your link, or show that its reading is the truck's own. `reading.uplift()` takes any possible reading, and `compare` can't tell which truck or delivery an uplift was for.
 - They cover the verdicts that the package returns. `Verdict` and `Figures` are plain data, so nothing vouches for one that you build or edit.
-- Possible doesn't mean likely. A density sent as 0.8, in kg/L, is accepted, and so is a temperature in °F.
-- Nothing checks how well the straight line fits your fuel.
+- A wrong density or temperature that's inside the limits is accepted, as one in °F can be.
+- Nothing checks how well the straight line, or the expansion that you pass, fits your fuel.
 
-These are checked at run time: a saved `Uplift`'s figures as it's read back, and the range of each `Mass`, `Percent` or `Expansion` that your code makes.
+These are checked at run time: a saved `Uplift`'s reading and figures as it's read back, and the range of each `Mass`, `Percent` or `Expansion` that your code makes.
 
 These are only tested: the ten-second limit, that the largest mass is 10^15 kg, the default expansion, reads that overlap or are canceled, converting outside input, that a saved uplift reads back the same, the wording of messages, the stand-in meter, the demo and the two example files above.

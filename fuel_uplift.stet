@@ -150,6 +150,7 @@ pub type Uplift {
   claim corrected_density(@reading.density, @reading.temperature, @expansion) == some(@density),
     "the density must be the reading's"
   claim to_kilograms(@volume, @density) == some(@mass), "the mass must be the reading's"
+  claim @reading.is_within_limits(), "the reading must be within the limits for aircraft fuel"
 
 // A saved uplift is tested against those claims as it's read back.
 pub Uplift is Json, Bytes
@@ -183,6 +184,8 @@ MeterError is Shown {
       :garbled => "the meter's answer was garbled"
       :impossible_totalizer(Reading { totalizer: Totalizer { before, after, range }, .. }) =>
         "a totalizer with a range of {range} L can't go from {before} L to {after} L"
+      :impossible_fuel(reading) if not reading.is_within_limits() => "a reading of {reading.density} kg/m³ and {reading.temperature} °C is outside the limits of "
+        + "{min_density} to {max_density} kg/m³ and {min_temperature} to {max_temperature} °C"
       :impossible_fuel(reading) =>
         "can't correct a density of {reading.density} kg/m³ to {reading.temperature} °C"
       :too_heavy(_) => "the reading comes to more than {max_mass} kg"
@@ -196,6 +199,7 @@ pub fn Reading.uplift(self, expansion: Expansion = jet_expansion) -> Uplift fail
   claim if fails error { error.explains(:ok(self), expansion) }
 
   volume = @totalizer.volume() else fail :impossible_totalizer(self)
+  if not @is_within_limits() { fail :impossible_fuel(self) }
   density = corrected_density(@density, @temperature, expansion) else fail :impossible_fuel(self)
   mass = to_kilograms(volume, density) else fail :too_heavy(self)
   Uplift { reading: self, expansion, volume, density, mass }

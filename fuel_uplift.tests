@@ -141,6 +141,12 @@ test "a reading that was cut short isn't used" {
   expect complaint(:cut_short(:ok(sample))) == "the meter didn't answer in time"
 }
 
+const huge_delivery = Totalizer {
+  before: 0,
+  after: 2_000_000_000_000_000,
+  range: 3_000_000_000_000_000,
+}
+
 test "an impossible reading is refused, with its figures" {
   expect complaint(:ok(Reading {
     ..sample,
@@ -148,9 +154,23 @@ test "an impossible reading is refused, with its figures" {
   })) == "a totalizer with a range of 10.000 L can't go from 5.000 L to 10.000 L"
 
   expect complaint(:ok(Reading { ..sample, density: 0 }))
-    == "can't correct a density of 0.000 kg/m³ to 25.00 °C"
-  expect complaint(:ok(Reading { ..sample, density: 1_000_000_000_000_000 }))
+    == "a reading of 0.000 kg/m³ and 25.00 °C is outside the limits of "
+      + "600.000 to 1000.000 kg/m³ and -60.00 to 70.00 °C"
+  expect complaint(:ok(Reading { ..sample, temperature: 77 }))
+    == "a reading of 800.000 kg/m³ and 77.00 °C is outside the limits of "
+      + "600.000 to 1000.000 kg/m³ and -60.00 to 70.00 °C"
+  expect complaint(:ok(Reading { ..sample, totalizer: huge_delivery }))
     == "the reading comes to more than 1000000000000000.000 kg"
+}
+
+test "a reading within the limits is refused if its expansion leaves it no density" {
+  _ = sample.uplift(expansion: 80) catch e {
+    expect e == :impossible_fuel(sample)
+    expect "{e}" == "can't correct a density of 800.000 kg/m³ to 25.00 °C"
+    return
+  }
+
+  panic("ten degrees take away all 800 kg/m³")
 }
 
 test "a bad totalizer is reported ahead of bad fuel" {
@@ -161,6 +181,17 @@ test "a bad totalizer is reported ahead of bad fuel" {
   }
 
   expect reading.uplift() fails :impossible_totalizer(reading)
+}
+
+test "bad fuel is reported ahead of too great a mass" {
+  totalizer = each(sample.totalizer, huge_delivery)
+  reading = Reading {
+    ..sample,
+    totalizer,
+    density: each<Density>(1_000.001, 1_000_000_000_000_000),
+  }
+
+  expect reading.uplift() fails :impossible_fuel(reading)
 }
 
 fn check_sample(before: Mass, after: Mass) -> Verdict {
@@ -202,7 +233,27 @@ test "gauges that fell by the uplift don't match it" {
   expect check_sample(12_907.5, 3_000) is :discrepancy(Figures { difference: 19_815, .. })
 }
 
+// Expects a verdict on the link's answer if that's a possible reading, and none otherwise.
+fn expect_verdict_on_answer(gauges: Gauges, tolerance: Tolerance) {
+  judged = some(check_uplift("T1", gauges, tolerance).figures().uplift) catch _ { none }
+  measured = match Meter.read.calls[0].result {
+    :ok(reading) => some(reading.uplift()) catch _ { none }
+    else => none
+  }
+
+  expect judged == measured
+}
+
 test "whatever the link answers, a verdict needs a reading" (gauges: Gauges, tolerance: Tolerance) {
-  verdict = check_uplift("T1", gauges, tolerance) catch _ { return }
-  expect Meter.read.calls[0].result == :ok(verdict.figures().uplift.reading)
+  expect_verdict_on_answer(gauges, tolerance)
+}
+
+// The answers that are generated for the last test are hardly ever within the limits.
+test "a verdict is on the reading that the link gave" (
+  totalizer: Totalizer,
+  gauges: Gauges,
+  tolerance: Tolerance,
+) {
+  Meter.read.answer_next(:ok(Reading { ..sample, totalizer }))
+  expect_verdict_on_answer(gauges, tolerance)
 }

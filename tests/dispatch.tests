@@ -193,13 +193,15 @@ test "deliveries of any size are read back, modulo any range" (
   short_by: Volume,
   deliveries: List<Volume>,
 ) {
-  // The totalizer starts near its range, and the fuel is so light that no volume is too heavy.
+  // The totalizer starts near its range.
   var last = range - 0.001 - short_by % range
-  Meter.add_truck("T1", totalizer: last, range: range, density: 1)
+  Meter.add_truck("T1", totalizer: last, range: range, temperature: 16)
 
   for volume in deliveries {
     Meter.pump("T1", volume)
-    uplift = read_uplift("T1")
+
+    // This expansion leaves 1 kg/m³, so that no volume is too heavy.
+    uplift = read_uplift("T1", expansion: 799)
     expect uplift.reading.totalizer.before == last and uplift.volume == volume % range
     last = uplift.reading.totalizer.after
   }

@@ -75,7 +75,7 @@ const saved_avgas_bytes = "856f472277c579f2a8a6e71a8096981a90d80a83c740227761b41
   + "0a83a7667bc70ef61a809698001b00ca9a3b1998031aa0756c"
 
 test "an uplift that was saved with a reading outside the limits is refused" {
-  expect json.try_decode<Uplift>(saved_light_json) is none
+  expect complaint(saved_light_json).contains("the reading must be within the limits")
   expect bytes.try_decode<Uplift>(from_hex(saved_light_bytes)) is none
 }
 
@@ -87,8 +87,16 @@ test "an uplift that was saved with a reading inside the limits reads back, and 
   expect bytes.encode(uplift) == from_hex(saved_avgas_bytes)
 }
 
-test "any uplift that's saved reads back the same" (reading: Reading, expansion: Expansion) {
-  uplift = reading.uplift(expansion) catch _ { return }
+type AllowedDensity = Density where 600 <= it <= 1_000
+type AllowedTemperature = Celsius where -60 <= it <= 70
+
+test "any uplift that's saved reads back the same" (
+  totalizer: Totalizer,
+  density: AllowedDensity,
+  temperature: AllowedTemperature,
+  expansion: Expansion,
+) {
+  uplift = Reading { totalizer, density, temperature }.uplift(expansion) catch _ { return }
   expect json.try_decode<Uplift>(json.encode(uplift)) == uplift
   expect bytes.try_decode<Uplift>(bytes.encode(uplift)) == uplift
 }
