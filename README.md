@@ -66,6 +66,8 @@ Your link's waits are interrupted after ten seconds, or when the read is cancele
 
 Only the package can make an `Uplift`, and you can't edit one. You can save it as JSON or bytes, and it's refused when it's read back if its reading is outside the limits, or its figures aren't what that reading comes to. A `Verdict` can't be saved, so save its uplift, gauges and tolerance, and `compare` them again.
 
+A list or record that holds a refused uplift can't be read either. So before you upgrade from a version without the limits, look through your saved uplifts for readings outside them. If your program has run `stet accept`, `stet check` then says that it can't compare the saved types. The limits are the package's only change to them, and `stet accept FILE saved:same` confirms that. It vouches for your own types too, so upgrade in a step of its own.
+
 All quantities are exact decimals: litres, kilograms, kg/m³ and percentages to three places, and °C to two. A `Mass`, a `Percent` or an `Expansion` has a range, and making one that's outside it panics. So read outside input as the type beneath, which has no range, and then convert it with `of`:
 
 | To get | Write |
@@ -98,7 +100,7 @@ test "a flight is held until its meter can be read" with fuel_uplift {
 
 | Call | What it does |
 |-|-|
-| `Meter.add_truck(truck)` | Adds a truck. You can choose its `totalizer` (0), `range` (1,000,000), `density` (800) and `temperature` (15). |
+| `Meter.add_truck(truck)` | Adds a truck. You can choose its `totalizer` (0), `range` (1,000,000), `density` (800) and `temperature` (15). It stops the test if the totalizer is below 0, or isn't below the range. Any density and temperature are taken. |
 | `Meter.pump(truck, litres)` | Makes a delivery from where the last one ended, wrapping at the range, which has to be positive. |
 | `Meter.set_reading(truck, reading)` | Sets the exact reading, even an impossible one. |
 | `Meter.fail_next(truck, fault, times: 1)` | Queues `:unreachable`, `:still_pumping`, `:meter_fault(code)`, `:garbled` or `:silent`, which times out. To keep a meter down, make `times` as large as you like. |
