@@ -184,8 +184,9 @@ MeterError is Shown {
       :garbled => "the meter's answer was garbled"
       :impossible_totalizer(Reading { totalizer: Totalizer { before, after, range }, .. }) =>
         "a totalizer with a range of {range} L can't go from {before} L to {after} L"
-      :impossible_fuel(reading) if not reading.is_within_limits() => "a reading of {reading.density} kg/m³ and {reading.temperature} °C is outside the limits of "
-        + "{min_density} to {max_density} kg/m³ and {min_temperature} to {max_temperature} °C"
+      :impossible_fuel(reading) if not reading.is_within_limits() =>
+        "a reading of {reading.density} kg/m³ and {reading.temperature} °C is outside the limits "
+          + "of {min_density} to {max_density} kg/m³ and {min_temperature} to {max_temperature} °C"
       :impossible_fuel(reading) =>
         "can't correct a density of {reading.density} kg/m³ to {reading.temperature} °C"
       :too_heavy(_) => "the reading comes to more than {max_mass} kg"
