@@ -1,21 +1,31 @@
 # Notes
 
 ## Open questions about the spec
-- **Should an expansion have a limit?** The caller chooses it, and the limits are only on the meter's own figures. So with an expansion of 79.92, 10,000 L of density 800 at 25 °C come to 8 kg, and pass against gauges that didn't move. No link can cause that by itself.
+- **Should a log refuse deliveries whose litres overlap?** A delivery is known by its truck and its before reading, so 0 to 10,500 L and then 10,000 to 11,000 L on one truck are two deliveries, and 500 L are in both. Only a faulty link or a totalizer that has come round gives that, and the log can't tell which.
+- **How should a delivery that was recorded for the wrong flight be put right?** Nothing removes or moves one, so it stays with that flight, and is refused for the right one.
 
 ## Rules that must always hold
-1. A discrepancy is raised exactly when the meter and the gauges differ by more than the tolerance, whichever is higher, and it carries the figures that were compared.
-2. The tolerance is the larger of the percentage of the expected uplift, which is the change on the gauges, and the fixed minimum, in whole grams.
+1. A discrepancy is raised exactly when the meter and the gauges differ by more than the tolerance, whichever is higher, and it carries the figures that were compared. A flight's check compares its deliveries in, less its deliveries out, with the change on the gauges plus the fuel burned.
+2. The tolerance is the larger of the percentage of the expected uplift and the fixed minimum, in whole grams. The expected uplift is the change on the gauges, to which a flight's check adds the fuel burned. If a flight's metered total is below zero, the percentage is of the expected fall.
 3. The litres uplifted are the after reading minus the before reading, modulo the totalizer's range. A totalizer that rolls over loses no fuel and invents none.
 4. At one density and temperature, more litres never come to fewer kilograms.
 5. The same litres never weigh more when the fuel is warmer.
 6. An uplift is never passed, or flagged, unless that truck's meter gave a whole and possible reading. The figures that are compared are what that reading comes to. With `reading.uplift()` and `compare`, the caller vouches for whose reading it is.
 7. No uplift is passed or flagged, by any route, unless the meter's density is from 600 to 1,000 kg/m³ and its temperature is from -60 to 70 °C. That covers a saved uplift too. The limits refuse no reading that's inside them, whatever its corrected density.
 8. The package needs no grants.
+9. A log never counts a delivery twice, for one flight or for two. A delivery is known by its truck and its totalizer's before reading. That covers a saved log too.
+10. A flight is cleared exactly when it has no discrepancy, and is neither short nor over. It's short if the gauges end below the required fuel, by even a gram, and over if they end above it by more than the tolerance.
+11. Only the package can make or change a log. A recording that fails leaves it as it was, and a check reads no meter and changes nothing.
 
 ## Other rules
-- `check_uplift` remembers nothing, so one delivery can clear two aircraft whose gauges rose alike.
-- If the gauges fell, the expected uplift is negative, and the tolerance is the fixed minimum.
+- `check_uplift` remembers nothing, so one delivery can clear two aircraft whose gauges rose alike. A log prevents that.
+- If the expected uplift is negative, the tolerance is the fixed minimum, unless a flight's metered total is below zero too. A total of exactly zero isn't a defuel, and a defuel with no expected fall gets the fixed minimum.
+- An expansion has no limit. With 79.92, 10,000 L of density 800 at 25 °C come to 8 kg.
+- Recording reports a meter's error ahead of no litres, and no litres ahead of a delivery that the log already has. A delivery of some litres is recorded even if it weighs less than half a gram.
+- A delivery that's recorded again takes the new reading even if that has fewer litres, and the default expansion if none is given.
+- Any text is a name for a flight or a truck, even an empty one.
+- How far a flight is over is measured from the required fuel, and not from the end of the tolerance.
+- A flight with no delivery is reported ahead of too great a mass.
 - Equal totalizer readings mean that nothing was pumped. A delivery of the whole range or more reads short, since the meter doesn't count its turns.
 - A totalizer reading that's negative, or not below the range, is refused and not wrapped.
 - A reading inside the limits is still refused as impossible fuel if its expansion leaves no positive density, or one too large to hold. That message doesn't give the limits.
