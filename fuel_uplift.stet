@@ -5,6 +5,8 @@ pub module
 import bytes { Bytes }
 import json { Json }
 
+part fuel_log
+
 must not panic
 
 pub type Litres = Decimal(3)

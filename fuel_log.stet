@@ -1,0 +1,79 @@
+// A log of many flights' deliveries, in which each delivery counts once.
+
+part of fuel_uplift
+
+pub type Direction = into_aircraft | out_of_aircraft
+
+// The fuel that one truck moved for one flight. Other modules can't build or edit one.
+pub type Delivery {
+  pub readonly flight: Text,
+  pub readonly truck: Text,
+  pub readonly direction: Direction,
+  pub readonly uplift: Uplift,
+} where uplift.volume > 0, "must have some litres"
+
+// A delivery is known by its truck and its totalizer's before reading.
+data DeliveryId { truck: Text, start: Litres }
+
+fn Delivery.id(self) -> DeliveryId {
+  DeliveryId { truck: @truck, start: @uplift.reading.totalizer.before }
+}
+
+// The deliveries are in the order that they were first recorded. The other fields hold positions in
+// that list, so that no call has to search it.
+pub type FuelLog {
+  pub readonly deliveries: List<Delivery>,
+  by_id: Map<DeliveryId, Size>,
+  latest_by_truck: Map<Text, Size>,
+}
+
+pub FuelLog is Equal
+
+pub fn FuelLog.new() -> FuelLog {
+  FuelLog { deliveries: [], by_id: Map(), latest_by_truck: Map() }
+}
+
+// Why a delivery that was measured wasn't recorded.
+pub type RecordError =
+  | no_litres
+  | already_recorded(Text)  // This holds the flight that has the delivery.
+
+RecordError is Shown {
+  fn text(self) -> Text {
+    match self {
+      :no_litres => "the truck's latest delivery has no litres"
+      :already_recorded(flight) => "that delivery is already recorded for flight {flight}"
+    }
+  }
+}
+
+// Reads a truck's meter once, and records its latest delivery for a flight. If the flight already
+// has that delivery, and the log has no later one by the truck, it's replaced. So asking twice is
+// harmless, and a delivery that was resumed counts once. A failure leaves the log as it was.
+pub fn FuelLog.record(
+  edit self,
+  flight: Str,
+  truck: Str,
+  direction: Direction,
+  expansion: Expansion = jet_expansion,
+) fails MeterError | RecordError uses Meter {
+  uplift = read_uplift(truck, expansion)
+  if uplift.volume == 0 { fail RecordError.no_litres }
+
+  delivery = Delivery { flight, truck, direction, uplift }
+  at = @by_id.get(delivery.id()) else return @append(delivery)
+  holder = @deliveries[at].flight
+  if holder != flight or @latest_by_truck.get(truck) != at {
+    fail RecordError.already_recorded(holder)
+  }
+
+  @deliveries[at] = delivery
+}
+
+// Adds a delivery that the log doesn't have yet.
+fn FuelLog.append(edit self, take delivery: Delivery) {
+  at = @deliveries.size
+  @by_id[delivery.id()] = at
+  @latest_by_truck[delivery.truck] = at
+  @deliveries.push(delivery)
+}

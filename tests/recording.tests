@@ -1,0 +1,161 @@
+// These record deliveries in a log, as a dispatch program would.
+import fuel_uplift {
+  Direction, FuelLog, Litres, Meter, Reading, RecordError, Totalizer, read_uplift,
+}
+import ./fuelling { set_meter }
+
+with fuel_uplift
+
+fn listed(log: FuelLog) -> List<Text> {
+  log.deliveries.map(it => "{it.flight} {it.truck} {it.direction.name} {it.uplift.mass}")
+}
+
+test "recording reads the truck's meter once, and weighs the delivery as read_uplift does" {
+  var log = FuelLog.new()
+  set_meter("T1", 995_000, 7_500, temperature: 25)
+  log.record("XY1", "T1", :out_of_aircraft, expansion: 0.92)
+
+  expect Meter.read.calls.size == 1
+  expect listed(log) == ["XY1 T1 out_of_aircraft 9885.000"]
+  expect log.deliveries[0].uplift == read_uplift("T1", expansion: 0.92)
+}
+
+test "a delivery that's recorded twice, or resumed, counts once" {
+  var log = FuelLog.new()
+  set_meter("T1", 0, 10_000)
+  for _ in 0..2 { log.record("XY1", "T1", :into_aircraft) }
+  expect listed(log) == ["XY1 T1 into_aircraft 8000.000"]
+
+  set_meter("T1", 0, 10_500)
+  log.record("XY1", "T1", :into_aircraft)
+  expect listed(log) == ["XY1 T1 into_aircraft 8400.000"]
+
+  set_meter("T1", 10_500, 11_000)
+  log.record("XY1", "T1", :into_aircraft)
+  expect listed(log) == ["XY1 T1 into_aircraft 8400.000", "XY1 T1 into_aircraft 400.000"]
+
+  earlier = copy log
+  set_meter("T1", 0, 10_500)
+  expect log.record("XY1", "T1", :into_aircraft) fails RecordError.already_recorded("XY1")
+  expect log == earlier
+}
+
+test "a delivery that's recorded again keeps its place, with its new figures" {
+  var log = FuelLog.new()
+  for truck in ["T1", "T2"] {
+    set_meter(truck, 0, 10_000, temperature: 25)
+    log.record("XY1", truck, :into_aircraft, expansion: 0)
+  }
+
+  set_meter("T1", 0, 5_000, temperature: 25)
+  log.record("XY1", "T1", :out_of_aircraft)
+  expect listed(log) == ["XY1 T1 out_of_aircraft 3963.000", "XY1 T2 into_aircraft 8000.000"]
+}
+
+test "a delivery can't be replaced once its truck has fuelled another flight" {
+  var log = FuelLog.new()
+  set_meter("T1", 0, 10_000)
+  log.record("XY1", "T1", :into_aircraft)
+  set_meter("T1", 10_000, 11_000)
+  log.record("XY2", "T1", :into_aircraft)
+
+  set_meter("T1", 0, 10_000)
+  expect log.record(each("XY1", "XY2"), "T1", :into_aircraft) fails RecordError.already_recorded(
+    "XY1"
+  )
+}
+
+test "one delivery can't be recorded for two flights" {
+  var log = FuelLog.new()
+  set_meter("T1", 0, 10_000)
+  log.record("XY1", "T1", :into_aircraft)
+  earlier = copy log
+
+  direction = each(Direction.all)
+  expect log.record("XY2", "T1", direction) fails RecordError.already_recorded("XY1")
+  set_meter("T1", 0, 10_500, temperature: 16)
+  expect log.record("XY2", "T1", direction) fails RecordError.already_recorded("XY1")
+  expect log == earlier
+
+  set_meter("T2", 0, 10_000)
+  log.record("XY2", "T2", :into_aircraft)
+  expect listed(log) == ["XY1 T1 into_aircraft 8000.000", "XY2 T2 into_aircraft 8000.000"]
+}
+
+test "names are compared exactly" {
+  var log = FuelLog.new()
+  for truck in ["T1", "t1", "T1 ", ""] {
+    set_meter(truck, 0, 10_000)
+    log.record("XY1", truck, :into_aircraft)
+  }
+
+  expect log.deliveries.size == 4
+  expect log.record(
+    each("xy1", "XY1 ", "XY01", ""),
+    "T1",
+    :into_aircraft,
+  ) fails RecordError.already_recorded("XY1")
+}
+
+test "a meter's error, or a delivery of no litres, leaves the log empty" {
+  var log = FuelLog.new()
+  totalizer = Totalizer { before: 0, after: 0, range: 1_000_000 }
+  light = Reading { totalizer, density: 0.8, temperature: 15 }
+  Meter.set_reading("T1", light)
+  Meter.fail_next("T1", :unreachable)
+
+  expect log.record("XY1", "T1", :into_aircraft) fails :unreachable
+  expect log.record("XY1", "T1", :into_aircraft) fails :impossible_fuel(light)
+  set_meter("T1", 0, 0)
+  expect log.record("XY1", "T1", :into_aircraft) fails :no_litres
+  expect log == FuelLog.new()
+
+  set_meter("T1", 0, 5_000)
+  log.record("XY2", "T1", :into_aircraft)
+  expect listed(log) == ["XY2 T1 into_aircraft 4000.000"]
+}
+
+test "no litres is reported ahead of a delivery that the log has, and doesn't replace it" {
+  var log = FuelLog.new()
+  set_meter("T1", 0, 10_000)
+  log.record("XY1", "T1", :into_aircraft)
+
+  set_meter("T1", 0, 0)
+  expect log.record(each("XY1", "XY2"), "T1", :into_aircraft) fails :no_litres
+  expect listed(log) == ["XY1 T1 into_aircraft 8000.000"]
+}
+
+test "a delivery of some litres is recorded even if it weighs nothing" {
+  var log = FuelLog.new()
+  set_meter("T1", 0, 0.001, temperature: 16)
+  log.record("XY1", "T1", :into_aircraft, expansion: 799)
+  expect listed(log) == ["XY1 T1 into_aircraft 0.000"]
+}
+
+test "a totalizer that comes round to exactly an earlier start is taken for the same delivery" {
+  var log = FuelLog.new()
+  Meter.add_truck("T1", range: 10_000)
+  for litres in [Litres(6_000), 4_000] {
+    Meter.pump("T1", litres)
+    log.record("XY1", "T1", :into_aircraft)
+  }
+
+  Meter.pump("T1", 1_000)
+  expect log.record("XY2", "T1", :into_aircraft) fails RecordError.already_recorded("XY1")
+}
+
+fn refusal(edit log: FuelLog, flight: Str, truck: Str) -> Text {
+  log.record(flight, truck, :into_aircraft) catch e { return "{e}" }
+  "recorded"
+}
+
+test "a refusal says why" {
+  var log = FuelLog.new()
+  Meter.add_truck("T1")
+  expect refusal(edit log, "XY1", "T2") == "the link doesn't know that truck"
+  expect refusal(edit log, "XY1", "T1") == "the truck's latest delivery has no litres"
+
+  Meter.pump("T1", 10_000)
+  expect refusal(edit log, "XY1", "T1") == "recorded"
+  expect refusal(edit log, "XY2", "T1") == "that delivery is already recorded for flight XY1"
+}
