@@ -24,13 +24,20 @@ fn Delivery.id(self) -> DeliveryId {
 pub type FuelLog {
   pub readonly deliveries: List<Delivery>,
   by_id: Map<DeliveryId, Size>,
+  by_flight: Map<Text, List<Size>>,
   latest_by_truck: Map<Text, Size>,
 }
 
 pub FuelLog is Equal
 
 pub fn FuelLog.new() -> FuelLog {
-  FuelLog { deliveries: [], by_id: Map(), latest_by_truck: Map() }
+  FuelLog { deliveries: [], by_id: Map(), by_flight: Map(), latest_by_truck: Map() }
+}
+
+// Returns a flight's deliveries, in the order that they were first recorded.
+fn FuelLog.deliveries_for(self, flight: Str) -> List<Delivery> {
+  positions = @by_flight.get(flight) else return []
+  positions.map(at => @deliveries[at])
 }
 
 // Why a delivery that was measured wasn't recorded.
@@ -74,6 +81,7 @@ pub fn FuelLog.record(
 fn FuelLog.append(edit self, take delivery: Delivery) {
   at = @deliveries.size
   @by_id[delivery.id()] = at
+  @by_flight.get_or_insert(delivery.flight, []).push(at)
   @latest_by_truck[delivery.truck] = at
   @deliveries.push(delivery)
 }

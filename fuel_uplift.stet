@@ -5,7 +5,7 @@ pub module
 import bytes { Bytes }
 import json { Json }
 
-part fuel_log
+part flight_check, fuel_log
 
 must not panic
 

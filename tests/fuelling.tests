@@ -1,10 +1,35 @@
 // Helpers for the tests of a fuel log.
-import fuel_uplift { Celsius, Litres, Meter, Reading, Totalizer }
+import fuel_uplift {
+  Celsius, Clearance, Direction, FuelLog, Gauges, Litres, Mass, Meter, Reading, Tolerance,
+  Totalizer,
+}
 
 with fuel_uplift
+
+pub const usual = Tolerance { percent: 2, minimum: 100 }
 
 // Has a truck's six-digit totalizer show these readings, for fuel of density 800.
 pub fn set_meter(truck: Str, before: Litres, after: Litres, temperature: Celsius = 15) {
   totalizer = Totalizer { before, after, range: 1_000_000 }
   Meter.set_reading(truck, Reading { totalizer, density: 800, temperature })
+}
+
+// Returns a log in which two trucks put 87,630 kg into XY1.
+pub fn wide_body_log() -> FuelLog {
+  var log = FuelLog.new()
+  set_meter("T1", 995_000, 55_000)
+  set_meter("T2", 0, 50_000, temperature: 25)
+  for truck in ["T1", "T2"] { log.record("XY1", truck, :into_aircraft) }
+  log
+}
+
+// Checks XY1 with the usual tolerance.
+pub fn check_xy1(
+  log: FuelLog,
+  before: Mass,
+  after: Mass,
+  required: Mass,
+  burned: Mass = 0,
+) -> Clearance {
+  log.check_flight("XY1", Gauges { before, after }, usual, required, burned)
 }

@@ -1,0 +1,103 @@
+// Checks one flight's whole fuelling against its gauges and its flight plan.
+
+part of fuel_uplift
+
+pub data FlightFigures {
+  flight: Text,
+  // These are in the order that they were first recorded.
+  deliveries: List<Delivery>,
+  total_in: Mass,
+  total_out: Mass,
+  // The total in less the total out. It's negative for a defuel.
+  metered: MassChange,
+  gauges: Gauges,
+  burned: Mass,
+  // The change on the gauges plus the fuel burned.
+  expected: MassChange,
+  // The metered total less the expected uplift.
+  difference: Kilograms,
+  tolerance: Mass,
+  // The fuel that the flight plan requires on board.
+  required: Mass,
+}
+
+// `short` and `over` hold how far the gauges ended from the required fuel.
+pub type HoldReason = discrepancy | short(Mass) | over(Mass)
+
+// A held flight has every reason that applies, in the order that HoldReason lists them.
+pub type Clearance = cleared(FlightFigures) | held(FlightFigures, List<HoldReason>)
+
+pub fn Clearance.figures(self) -> FlightFigures {
+  match self {
+    :cleared(figures) | :held(figures, _) => figures
+  }
+}
+
+// Why a flight couldn't be checked. Neither of these says whether it has the right fuel.
+pub type CheckError = no_delivery | too_heavy
+
+CheckError is Shown {
+  fn text(self) -> Text {
+    match self {
+      :no_delivery => "the log has no delivery for that flight"
+      :too_heavy => "the total in, the total out or the expected uplift is more than {max_mass} kg"
+    }
+  }
+}
+
+// Returns the mass of the deliveries in one direction, or none if that's over `max_mass`.
+fn total_mass(deliveries: [Delivery], direction: Direction) -> Mass? {
+  var total: Mass = 0
+  for delivery in deliveries {
+    if delivery.direction == direction { total = try Mass.of(total + delivery.uplift.mass) }
+  }
+
+  total
+}
+
+fn FlightFigures.hold_reasons(self) -> List<HoldReason> {
+  var reasons = List<HoldReason>()
+  if @difference.abs() > @tolerance { reasons.push(:discrepancy) }
+
+  surplus = @gauges.after - @required
+  if surplus < 0 { reasons.push(:short(-surplus)) }
+  if surplus > @tolerance { reasons.push(:over(surplus)) }
+  reasons
+}
+
+// Compares a flight's deliveries with its gauges, and the gauges with the fuel that its flight plan
+// requires on board. `burned` is what was burned between the two gauge readings, as by the APU.
+// A held flight is a result. This fails only if there are no figures to compare.
+pub fn FuelLog.check_flight(
+  self,
+  flight: Str,
+  gauges: Gauges,
+  tolerance: Tolerance,
+  required: Mass,
+  burned: Mass = 0,
+) -> Clearance fails CheckError uses nothing {
+  deliveries = @deliveries_for(flight)
+  if deliveries.is_empty() { fail :no_delivery }
+
+  total_in = total_mass(deliveries, :into_aircraft) else fail :too_heavy
+  total_out = total_mass(deliveries, :out_of_aircraft) else fail :too_heavy
+  expected = MassChange.of(gauges.after - gauges.before + burned) else fail :too_heavy
+  metered: MassChange = total_in - total_out
+  figures = FlightFigures {
+    flight,
+    deliveries,
+    total_in,
+    total_out,
+    metered,
+    gauges,
+    burned,
+    expected,
+    difference: metered - expected,
+    // In a defuel, the percentage is of the expected fall.
+    tolerance: tolerance.allowance(if metered < 0 { -expected } else { expected }),
+    required,
+  }
+
+  reasons = figures.hold_reasons()
+  if reasons.is_empty() { :cleared(figures) } else { :held(figures, reasons) }
+}

@@ -1,0 +1,162 @@
+// These check a flight in a log, as a dispatch program would.
+import ./fuelling { check_xy1, set_meter, usual, wide_body_log }
+import fuel_uplift {
+  CheckError, Direction, FlightFigures, FuelLog, Gauges, Litres, Mass, Meter, Reading, Totalizer,
+  max_mass,
+}
+
+with fuel_uplift
+
+// Returns a log in which T1 moved some fuel of density 800 for XY1.
+fn log_of(litres: Litres, direction: Direction = :into_aircraft) -> FuelLog {
+  var log = FuelLog.new()
+  set_meter("T1", 0, litres)
+  log.record("XY1", "T1", direction)
+  log
+}
+
+test "a flight that two trucks fuelled is cleared, with all its figures" {
+  log = wide_body_log()
+  expect log.deliveries.map(it => "{it.truck} {it.uplift.mass}") == ["T1 48000.000", "T2 39630.000"]
+  expect check_xy1(log, 8_000, 96_000, required: 96_000) == :cleared(FlightFigures {
+    flight: "XY1",
+    deliveries: log.deliveries,
+    total_in: 87_630,
+    total_out: 0,
+    metered: 87_630,
+    gauges: Gauges { before: 8_000, after: 96_000 },
+    burned: 0,
+    expected: 88_000,
+    difference: -370,
+    tolerance: 1_760,
+    required: 96_000,
+  })
+
+  // Those were the two reads that recorded it.
+  expect Meter.read.calls.size == 2
+}
+
+test "a flight may be over by the tolerance, but not short by a gram" {
+  log = log_of(10_000)
+  expect check_xy1(log, 2_000, 10_000, required: each<Mass>(10_000, 9_840))
+    is :cleared(FlightFigures { tolerance: 160, .. })
+  expect check_xy1(log, 2_000, 10_000, required: 10_000.001) is :held(_, [:short(0.001)])
+  expect check_xy1(log, 2_000, 10_000, required: 9_839.999) is :held(_, [:over(160.001)])
+}
+
+test "a flight is held for every reason that applies" {
+  expect check_xy1(log_of(10_000), 2_000, 9_000, required: 10_000)
+    is :held(FlightFigures { difference: 1_000, tolerance: 140, .. }, [:discrepancy, :short(1_000)])
+}
+
+test "fuel that was burned adds to the expected uplift, and to the tolerance" {
+  log = log_of(10_000)
+  expect check_xy1(log, 2_000, 9_700, required: 9_700)
+    is :held(FlightFigures { difference: 300, tolerance: 154, .. }, [:discrepancy])
+  expect check_xy1(log, 2_000, 9_700, required: 9_700, burned: 143.138)
+    is :cleared(FlightFigures { difference: 156.862, tolerance: 156.862, .. })
+  expect check_xy1(log, 2_000, 9_700, required: 9_700, burned: 143.137) is :held(_, [:discrepancy])
+}
+
+test "a defuel's percentage is of the expected fall" {
+  var log = log_of(12_500, :out_of_aircraft)
+  expect check_xy1(log, 30_000, 20_150, required: 20_000)
+    is :cleared(FlightFigures { metered: -10_000, difference: -150, tolerance: 197, .. })
+
+  log.record("XY1", "T1", :into_aircraft)
+  expect check_xy1(log, 30_000, 20_150, required: 20_000)
+    is :held(FlightFigures { difference: 19_850, tolerance: 100, .. }, [:discrepancy, :over(150)])
+}
+
+test "a defuel with no expected fall gets the fixed minimum" {
+  expect check_xy1(log_of(12_500, :out_of_aircraft), 20_000, 30_000, required: 30_000)
+    is :held(FlightFigures { difference: -20_000, tolerance: 100, .. }, [:discrepancy])
+}
+
+test "a metered total of exactly zero isn't a defuel" {
+  var log = log_of(10_000)
+  set_meter("T2", 0, 10_000)
+  log.record("XY1", "T2", :out_of_aircraft)
+  expect check_xy1(log, 30_000, 20_000, required: 20_000).figures()
+    is FlightFigures { total_in: 8_000, total_out: 8_000, metered: 0, tolerance: 100, .. }
+
+  set_meter("T2", 0, 10_000.001)
+  log.record("XY1", "T2", :out_of_aircraft)
+  expect check_xy1(log, 30_000, 20_000, required: 20_000).figures()
+    is FlightFigures { metered: -0.001, tolerance: 200, .. }
+}
+
+test "a flight's total has its resumed delivery once, its top-up, and no other flight's fuel" {
+  var log = log_of(10_000)
+  set_meter("T2", 0, 5_000)
+  log.record("XY2", "T2", :into_aircraft)
+  for (before, after) in [(Litres(0), Litres(10_500)), (10_500, 11_000)] {
+    set_meter("T1", before, after)
+    log.record("XY1", "T1", :into_aircraft)
+  }
+
+  figures = check_xy1(log, 0, 8_800, required: 8_800).figures()
+  expect figures.metered == 8_800
+  expect figures.deliveries.map(it => it.uplift.mass) == [8_400, 400]
+}
+
+test "a flight with no delivery can't be checked, even if it has the fuel that's required" {
+  var log = log_of(10_000)
+  expect log.record("XY2", "T1", :into_aircraft) fails :already_recorded("XY1")
+
+  gauges = Gauges { before: 5_000, after: 5_000 }
+  expect log.check_flight(each("XY2", "xy1", "XY1 ", ""), gauges, usual, 5_000) fails :no_delivery
+}
+
+test "no delivery is reported ahead of too great a mass" {
+  expect check_xy1(FuelLog.new(), 0, max_mass, required: 0, burned: max_mass) fails :no_delivery
+}
+
+test "the expected uplift can be 10^15 kg, and no more" {
+  var log = FuelLog.new()
+  set_meter("T1", 0, 5_000)
+  log.record("XY2", "T1", :into_aircraft)
+
+  gauges = Gauges { before: 0, after: 1_000_000_000_000_000 }
+  expect log.check_flight("XY2", gauges, usual, gauges.after) is :held(_, [:discrepancy])
+  expect log.check_flight("XY2", gauges, usual, gauges.after, burned: 0.001) fails :too_heavy
+}
+
+// Records a delivery for XY1 that weighs a kilogram for each litre.
+fn record_heavy(edit log: FuelLog, truck: Str, litres: Litres, direction: Direction) {
+  totalizer = Totalizer { before: 0, after: litres, range: litres + 1 }
+  Meter.set_reading(truck, Reading { totalizer, density: 1_000, temperature: 15 })
+  log.record("XY1", truck, direction)
+}
+
+test "the total in and the total out can each be 10^15 kg, and no more" {
+  var log = FuelLog.new()
+  record_heavy(edit log, "T1", 1_000_000_000_000_000, :into_aircraft)
+  record_heavy(edit log, "T2", 1_000_000_000_000_000, :out_of_aircraft)
+  expect check_xy1(log, 0, 0, required: 0) is :cleared(_)
+
+  record_heavy(edit log, "T3", 0.001, each(Direction.all))
+  expect check_xy1(log, 0, 0, required: 0) fails :too_heavy
+}
+
+test "a total that wouldn't fit in 64 bits is refused" {
+  var log = FuelLog.new()
+  direction = each(Direction.all)
+  for n in 0..20 {
+    record_heavy(edit log, "T{n}", 1_000_000_000_000_000, direction)
+  }
+
+  expect check_xy1(log, 0, 0, required: 0) fails :too_heavy
+}
+
+test "the largest difference can be reported" {
+  var log = FuelLog.new()
+  record_heavy(edit log, "T1", 1_000_000_000_000_000, :out_of_aircraft)
+  expect check_xy1(log, 0, max_mass, required: 0).figures().difference == -2_000_000_000_000_000
+}
+
+test "a check that fails says why" {
+  expect "{CheckError.no_delivery}" == "the log has no delivery for that flight"
+  expect "{CheckError.too_heavy}"
+    == "the total in, the total out or the expected uplift is more than 1000000000000000.000 kg"
+}
