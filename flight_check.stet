@@ -33,6 +33,40 @@ pub fn Clearance.figures(self) -> FlightFigures {
   }
 }
 
+FlightFigures is Shown {
+  fn text(self) -> Text {
+    var text = "gauges {@gauges.before} kg to {@gauges.after} kg, required {@required} kg, "
+      + "burned {@burned} kg\n"
+      + "metered {@metered} kg ({@total_in} kg in, {@total_out} kg out), expected {@expected} kg\n"
+      + "difference {@difference} kg, tolerance {@tolerance} kg"
+    for delivery in @deliveries { text.add("\n{delivery}") }
+    text
+  }
+}
+
+HoldReason is Shown {
+  fn text(self) -> Text {
+    match self {
+      :discrepancy => "discrepancy between the meters and the gauges"
+      :short(mass) => "{mass} kg short of the required fuel"
+      :over(mass) => "{mass} kg over the required fuel"
+    }
+  }
+}
+
+// The first line has the decision, and the rest have the figures.
+Clearance is Shown {
+  fn text(self) -> Text {
+    match self {
+      :cleared(figures) => "{figures.flight} cleared\n{figures}"
+      :held(figures, reasons) => {
+        why = reasons.map(reason => "{reason}").join(", and ")
+        "{figures.flight} HELD: {why}\n{figures}"
+      }
+    }
+  }
+}
+
 // Why a flight couldn't be checked. Neither of these says whether it has the right fuel.
 pub type CheckError = no_delivery | too_heavy
 

@@ -4,6 +4,15 @@ part of fuel_uplift
 
 pub type Direction = into_aircraft | out_of_aircraft
 
+Direction is Shown {
+  fn text(self) -> Text {
+    match self {
+      :into_aircraft => "in"
+      :out_of_aircraft => "out"
+    }
+  }
+}
+
 // The fuel that one truck moved for one flight. Other modules can't build or edit one.
 pub type Delivery {
   pub readonly flight: Text,
@@ -11,6 +20,10 @@ pub type Delivery {
   pub readonly direction: Direction,
   pub readonly uplift: Uplift,
 } where uplift.volume > 0, "must have some litres"
+
+Delivery is Shown {
+  fn text(self) -> Text { "{@truck} {@direction}: {@uplift}" }
+}
 
 // A delivery is known by its truck and its totalizer's before reading.
 data DeliveryId { truck: Text, start: Litres }

@@ -160,3 +160,28 @@ test "a check that fails says why" {
   expect "{CheckError.too_heavy}"
     == "the total in, the total out or the expected uplift is more than 1000000000000000.000 kg"
 }
+
+test "a cleared flight prints its figures and its deliveries" {
+  expect "{check_xy1(wide_body_log(), 8_000, 96_000, required: 95_000, burned: 50)}" == """
+    XY1 cleared
+    gauges 8000.000 kg to 96000.000 kg, required 95000.000 kg, burned 50.000 kg
+    metered 87630.000 kg (87630.000 kg in, 0.000 kg out), expected 88050.000 kg
+    difference -420.000 kg, tolerance 1761.000 kg
+    T1 in: 48000.000 kg (60000.000 L at 800.000 kg/m³)
+    T2 in: 39630.000 kg (50000.000 L at 792.600 kg/m³)
+    """
+}
+
+test "a held flight prints every reason first" {
+  log = log_of(12_500, :out_of_aircraft)
+  expect "{check_xy1(log, 30_000, 19_000, required: 20_500)}" == """
+    XY1 HELD: discrepancy between the meters and the gauges, and 1500.000 kg short of the required fuel
+    gauges 30000.000 kg to 19000.000 kg, required 20500.000 kg, burned 0.000 kg
+    metered -10000.000 kg (0.000 kg in, 10000.000 kg out), expected -11000.000 kg
+    difference 1000.000 kg, tolerance 220.000 kg
+    T1 out: 10000.000 kg (12500.000 L at 800.000 kg/m³)
+    """
+
+  expect "{check_xy1(log, 30_000, 20_000, required: 19_000)}".lines()[0]
+    == "XY1 HELD: 1000.000 kg over the required fuel"
+}
