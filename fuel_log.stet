@@ -98,3 +98,29 @@ fn FuelLog.append(edit self, take delivery: Delivery) {
   @latest_by_truck[delivery.truck] = at
   @deliveries.push(delivery)
 }
+
+// A log is saved as just its deliveries, and its positions are worked out again as it's read back.
+// Any module can call `from_stand_in`, so the field is private to keep them from making up a log.
+type SavedLog { deliveries: List<Delivery> }
+
+pub Direction is Json, Bytes
+pub Delivery is Json, Bytes
+pub SavedLog is Json, Bytes
+
+pub FuelLog is StandIn {
+  rejection = "must hold each delivery once"
+
+  fn stand_in(self) -> SavedLog { SavedLog { deliveries: @deliveries } }
+
+  fn from_stand_in(take saved: SavedLog) -> FuelLog? {
+    var log = FuelLog.new()
+    for delivery in take saved.deliveries {
+      if log.by_id.has(delivery.id()) { return none }
+      log.append(delivery)
+    }
+
+    log
+  }
+}
+
+pub FuelLog is Json, Bytes
