@@ -1,0 +1,146 @@
+// Runs generated steps on a log and on a plain list that follows the ticket's words, and compares
+// them. The model counts in grams, and shares no code with the package.
+import bytes
+import ./fuelling { set_meter }
+import fuel_uplift {
+  Direction, FuelLog, Gauges, HoldReason, Kilograms, Litres, Mass, Meter, Percent, Percentage,
+  RecordError, Tolerance, Volume,
+}
+import json
+
+with fuel_uplift
+
+// There are so few of each that steps often name the same delivery.
+type Flight = xy1 | xy2
+type Truck = t1 | t2
+type Start = Int where 0 <= it <= 2
+type Thousands = Int where 0 <= it <= 3
+
+data Entry {
+  flight: Flight,
+  truck: Truck,
+  start: Start,
+  thousands: Thousands,
+  direction: Direction,
+}
+
+type Step = record(Entry) | lose_link(Entry) | save_as_json | save_as_bytes
+
+// Returns the log's answer, in the words that `model_record` uses.
+fn real_record(edit log: FuelLog, entry: Entry) -> Text {
+  // The first start is near the range, so that its deliveries wrap.
+  before = (999_000 + 5_000 * entry.start) % 1_000_000
+  set_meter(
+    entry.truck.name,
+    Litres(before),
+    Litres((before + 1_000 * entry.thousands) % 1_000_000),
+  )
+
+  log.record(entry.flight.name, entry.truck.name, entry.direction) catch e {
+    return match e {
+      RecordError.no_litres => "no litres"
+      RecordError.already_recorded(flight) => "held by {flight}"
+      else => "{e}"
+    }
+  }
+
+  "recorded"
+}
+
+fn model_record(edit model: List<Entry>, entry: Entry) -> Text {
+  if entry.thousands == 0 { return "no litres" }
+
+  if model.find_where(it => it.truck == entry.truck and it.start == entry.start) is some(at) {
+    is_latest = not model[at + 1..].any(it => it.truck == entry.truck)
+    if model[at].flight != entry.flight or not is_latest {
+      return "held by {model[at].flight.name}"
+    }
+
+    model[at] = entry
+  } else {
+    model.push(entry)
+  }
+
+  "recorded"
+}
+
+fn Entry.grams(self) -> Int { 800_000 * @thousands }
+
+fn expect_same_deliveries(log: FuelLog, model: [Entry], flight: Flight) {
+  own = model.filter(it => it.flight == flight)
+  gauges = Gauges { before: 0, after: 0 }
+  strict = Tolerance { percent: 0, minimum: 0 }
+  if own.is_empty() {
+    expect log.check_flight(flight.name, gauges, strict, 0) fails :no_delivery
+    return
+  }
+
+  figures = log.check_flight(flight.name, gauges, strict, 0).figures()
+  expect figures.deliveries.map(it => "{it.truck} {it.direction} {it.uplift.mass.units}")
+    == own.map(it => "{it.truck.name} {it.direction} {it.grams()}")
+  expect figures.metered.units
+    == own.sum(it => if it.direction is :into_aircraft { it.grams() } else { -it.grams() })
+}
+
+test "a log agrees with a plain list, however often it's saved" (steps: List<Step>) {
+  var log = FuelLog.new(), model = List<Entry>()
+  for step in steps {
+    match step {
+      :record(entry) => expect real_record(edit log, entry) == model_record(edit model, entry)
+      :lose_link(entry) => {
+        Meter.fail_next(entry.truck.name, :unreachable)
+        expect real_record(edit log, entry) == "the meter can't be reached"
+      }
+      :save_as_json => log = json.decode<FuelLog>(json.encode(log))
+      :save_as_bytes =>
+        log = bytes.try_decode<FuelLog>(bytes.encode(log)) else panic("it was saved")
+    }
+
+    for flight in Flight.all { expect_same_deliveries(log, model, flight) }
+  }
+}
+
+fn grams(count: Int) -> Mass { Mass(Kilograms.units(count)) }
+
+// Each figure is a few grams, so that this can try every one, and reaches every tie.
+test "a check agrees with the ticket's words on all small figures" {
+  pumped = each(1, 3)
+  drained = each(0, 1, 3, 5)
+  percent = each(0, 50, 100)
+  minimum = each(0, 1)
+
+  // A millilitre of this fuel weighs a gram.
+  var log = FuelLog.new()
+  for (truck, count, direction) in [
+    ("T1", pumped, Direction.into_aircraft),
+    ("T2", drained, Direction.out_of_aircraft),
+  ] {
+    Meter.add_truck(truck, density: 1_000)
+    Meter.pump(truck, Volume(Litres.units(count)))
+    if count > 0 { log.record("XY1", truck, direction) }
+  }
+
+  tolerance = Tolerance { percent: Percent(Percentage(percent)), minimum: grams(minimum) }
+  for after in 0..10 {
+    for required in 0..10 {
+      for burned in 0..3 {
+        metered = pumped - drained
+        expected = after - 5 + burned
+        base = if metered < 0 { -expected } else { expected }
+        allowed = max((base * percent).floor_div(100), minimum)
+
+        var reasons = List<HoldReason>()
+        if (metered - expected).abs() > allowed { reasons.push(:discrepancy) }
+        if after < required { reasons.push(:short(grams(required - after))) }
+        if after > required + allowed { reasons.push(:over(grams(after - required))) }
+
+        gauges = Gauges { before: grams(5), after: grams(after) }
+        clearance = log.check_flight("XY1", gauges, tolerance, grams(required), grams(burned))
+        figures = clearance.figures()
+        expect figures.difference.units == metered - expected and figures.tolerance.units == allowed
+        expect clearance
+          == if reasons.is_empty() { :cleared(figures) } else { :held(figures, reasons) }
+      }
+    }
+  }
+}
