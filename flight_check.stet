@@ -91,7 +91,7 @@ fn total_mass(deliveries: [Delivery], direction: Direction) -> Mass? {
 
 fn FlightFigures.hold_reasons(self) -> List<HoldReason> {
   var reasons = List<HoldReason>()
-  if @difference.abs() > @tolerance { reasons.push(:discrepancy) }
+  if not (-@tolerance <= @difference <= @tolerance) { reasons.push(:discrepancy) }
 
   surplus = @gauges.after - @required
   if surplus < 0 { reasons.push(:short(-surplus)) }

@@ -40,15 +40,31 @@ pub type FuelLog {
   by_flight: Map<Text, List<Size>>,
   latest_by_truck: Map<Text, Size>,
 }
+  claim every at, delivery in @deliveries { @by_id.get(delivery.id()) == at }
+  claim every id, at in @by_id { at < @deliveries.size and @deliveries[at].id() == id }
+  claim every flight: Text {
+    (@by_flight.get(flight) else []) == flight_positions(@deliveries, flight)
+  }
+  claim every at, delivery in @deliveries {
+    @latest_by_truck.get(delivery.truck) is some(latest) and at <= latest
+  }
+  claim every truck, at in @latest_by_truck {
+    at < @deliveries.size and @deliveries[at].truck == truck
+  }
 
 pub FuelLog is Equal
 
 pub fn FuelLog.new() -> FuelLog {
+  claim result.deliveries.is_empty()
+
   FuelLog { deliveries: [], by_id: Map(), by_flight: Map(), latest_by_truck: Map() }
 }
 
 // Returns a flight's deliveries, in the order that they were first recorded.
 fn FuelLog.deliveries_for(self, flight: Str) -> List<Delivery> {
+  claim result == @deliveries.filter(delivery => delivery.flight == flight)
+
+  proof positions_find_the_flight(@deliveries, flight)
   positions = @by_flight.get(flight) else return []
   positions.map(at => @deliveries[at])
 }
@@ -77,6 +93,32 @@ pub fn FuelLog.record(
   direction: Direction,
   expansion: Expansion = jet_expansion,
 ) fails MeterError | RecordError uses Meter {
+  spec earlier = old @deliveries
+
+  claim Meter.read.calls.size == 1
+  claim before Meter.read(asked) { asked == truck }
+  claim if fails { identical(self, old self) }
+  claim every Meter.read(_) returned answer {
+    if answer is :ok(reading) and reading.is_possible(expansion) {
+      known = earlier.find_where(it => it.is_known_by(truck, reading))
+      at = known else earlier.size
+      if reading.totalizer.after == reading.totalizer.before {
+        fails RecordError.no_litres
+      } else if known is none or can_replace(earlier, at, flight) {
+        succeeds
+          and changes_only(earlier, @deliveries, at)
+          and @deliveries[at].flight == flight
+          and @deliveries[at].truck == truck
+          and @deliveries[at].direction == direction
+          and @deliveries[at].uplift.is_measured_from(reading, expansion)
+      } else {
+        fails RecordError.already_recorded(holder) and holder == earlier[at].flight
+      }
+    } else {
+      fails MeterError(error) and error.explains(answer, expansion)
+    }
+  }
+
   uplift = read_uplift(truck, expansion)
   if uplift.volume == 0 { fail RecordError.no_litres }
 
@@ -88,10 +130,18 @@ pub fn FuelLog.record(
   }
 
   @deliveries[at] = delivery
+  prove every name: Text {
+    flight_positions(@deliveries, name) == flight_positions(earlier, name)
+  } by {
+    positions_depend_only_on_flights(@deliveries, earlier, name)
+  }
 }
 
 // Adds a delivery that the log doesn't have yet.
 fn FuelLog.append(edit self, take delivery: Delivery) {
+  proved require not @by_id.has(delivery.id())
+  claim @deliveries == old @deliveries + [old delivery]
+
   at = @deliveries.size
   @by_id[delivery.id()] = at
   @by_flight.get_or_insert(delivery.flight, []).push(at)
@@ -124,3 +174,52 @@ pub FuelLog is StandIn {
 }
 
 pub FuelLog is Json, Bytes
+
+// The claims above are written in terms of these definitions.
+
+pub spec fn Delivery.is_known_by(self, truck: Str, reading: Reading) -> Bool {
+  @truck == truck and @uplift.reading.totalizer.before == reading.totalizer.before
+}
+
+// Whether the delivery at this position is the flight's, and is its truck's latest.
+pub spec fn can_replace(deliveries: [Delivery], at: Int, flight: Str) -> Bool {
+  0 <= at < deliveries.size
+    and deliveries[at].flight == flight
+    and every later in at + 1..deliveries.size { deliveries[later].truck != deliveries[at].truck }
+}
+
+// Whether one position was replaced, or added at the end, and the others were left alone.
+pub spec fn changes_only(earlier: [Delivery], later: [Delivery], at: Int) -> Bool {
+  later.size == max(earlier.size, at + 1)
+    and every other in 0..earlier.size { other == at or later[other] == earlier[other] }
+}
+
+spec fn flight_positions(deliveries: [Delivery], flight: Str) -> [Int] {
+  claim every at in result { 0 <= at < deliveries.size }
+
+  last = deliveries.last() else return []
+  earlier = flight_positions(deliveries[..deliveries.size - 1], flight)
+  if last.flight == flight { earlier + [deliveries.size - 1] } else { earlier }
+}
+
+proof fn positions_find_the_flight(deliveries: [Delivery], flight: Str) {
+  spec positions = flight_positions(deliveries, flight)
+  spec found = deliveries.filter(delivery => delivery.flight == flight)
+
+  claim found.size == positions.size
+  claim every n, at in positions { found[n] == deliveries[at] }
+
+  if deliveries.size > 0 {
+    positions_find_the_flight(deliveries[..deliveries.size - 1], flight)
+  }
+}
+
+proof fn positions_depend_only_on_flights(a: [Delivery], b: [Delivery], flight: Str) {
+  require a.size == b.size and every at in 0..a.size { a[at].flight == b[at].flight }
+
+  claim flight_positions(a, flight) == flight_positions(b, flight)
+
+  if a.size > 0 {
+    positions_depend_only_on_flights(a[..a.size - 1], b[..b.size - 1], flight)
+  }
+}

@@ -1,5 +1,6 @@
 #!/bin/sh
-# Adds the package to an empty project, with no grants, and tries to make up an uplift there.
+# Adds the package to an empty project, with no grants, and tries to make up an uplift or a fuel log
+# there.
 set -eu
 
 package=$PWD
@@ -13,7 +14,7 @@ stet add "$package" ramp/fuel_uplift
 # Writes a program that measures an uplift, runs the given statement on it, and prints its verdict.
 write_program() {
   cat > src/main.stet <<END
-import ramp/fuel_uplift { Gauges, Reading, Tolerance, Totalizer, Uplift }
+import ramp/fuel_uplift { Delivery, FuelLog, Gauges, Reading, Tolerance, Totalizer, Uplift }
 
 fn main() {
   totalizer = Totalizer { before: 5, after: 6, range: 100 }
@@ -26,7 +27,7 @@ fn main() {
 END
 }
 
-# Fails unless the compiler refuses the statement for writing an Uplift's fields.
+# Fails unless the compiler refuses the statement for writing one of the package's own fields.
 expect_refused() {
   write_program "$1"
   if stet check > report 2>&1 || ! grep -q private-field report; then
@@ -49,3 +50,10 @@ expect_refused 'uplift.expansion = 0'
 expect_refused 'uplift.volume = 10_000'
 expect_refused 'uplift.density = 8_000_000'
 expect_refused 'uplift.mass = 8_000'
+
+expect_refused '_ = Delivery { flight: "XY1", truck: "T1", direction: :into_aircraft, uplift }'
+expect_refused '_ = FuelLog { ..FuelLog.new(), deliveries: [] }'
+expect_refused 'var log = FuelLog.new(); log.deliveries.clear()'
+expect_refused 'var log = FuelLog.new(); log.deliveries[0].flight = "XY2"'
+expect_refused 'var log = FuelLog.new(); log.by_id.clear()'
+expect_refused 'var saved = FuelLog.new().stand_in(); saved.deliveries.clear()'

@@ -9,13 +9,11 @@ import json
 const delivery_count = 100_000
 const time_limit = 10s
 
-// Every delivery is of 1,000 L, which is 800 kg.
-type Link { start: Litres }
+type Link { totalizer: Totalizer }
 
 Link is Meter {
   fn read(self, _truck: Str) -> Meter.read {
-    totalizer = Totalizer { before: @start, after: @start + 1_000, range: 1_000_000_000 }
-    :ok(Reading { totalizer, density: 800, temperature: 15 })
+    :ok(Reading { totalizer: @totalizer, density: 800, temperature: 15 })
   }
 }
 
@@ -28,11 +26,13 @@ fn timed(what: Str, work: fn() -> Bool) {
   if taken > time_limit { panic("{what} took {taken}") }
 }
 
-// Offers every delivery to its flight, and returns how many were accepted.
+// Offers every delivery to its flight, and returns how many were accepted. Each is of 800 kg.
 fn record_all(edit log: FuelLog, flights: Int, trucks: Int) -> Int {
   var accepted = 0
   for n in 0..delivery_count {
-    with Meter = Link { start: Litres(1_000 * n) } {
+    before = Litres(1_000 * n)
+    totalizer = Totalizer { before, after: before + 1_000, range: 1_000_000_000 }
+    with Meter = Link { totalizer } {
       log.record("XY{n % flights}", "T{n % trucks}", :into_aircraft) catch _ { continue }
     }
 
