@@ -28,6 +28,8 @@ pub type HoldReason = discrepancy | short(Mass) | over(Mass)
 pub type Clearance = cleared(FlightFigures) | held(FlightFigures, List<HoldReason>)
 
 pub fn Clearance.figures(self) -> FlightFigures {
+  claim self == :cleared(result) or self is :held(figures, _) and figures == result
+
   match self {
     :cleared(figures) | :held(figures, _) => figures
   }
@@ -81,8 +83,15 @@ CheckError is Shown {
 
 // Returns the mass of the deliveries in one direction, or none if that's over `max_mass`.
 fn total_mass(deliveries: [Delivery], direction: Direction) -> Mass? {
+  spec grams = grams_moved(deliveries, direction)
+
+  claim (result is not none) == (grams <= max_mass.units)
+  claim if result is some(total) { total.units == grams }
+
   var total: Mass = 0
-  for delivery in deliveries {
+  for at, delivery in deliveries {
+    invariant total.units == grams_moved(deliveries[..at], direction)
+
     if delivery.direction == direction { total = try Mass.of(total + delivery.uplift.mass) }
   }
 
@@ -110,6 +119,38 @@ pub fn FuelLog.check_flight(
   required: Mass,
   burned: Mass = 0,
 ) -> Clearance fails CheckError uses nothing {
+  spec own = @deliveries.filter(delivery => delivery.flight == flight)
+  spec grams_in = grams_moved(own, :into_aircraft)
+  spec grams_out = grams_moved(own, :out_of_aircraft)
+  spec grams_expected = gauges.after.units - gauges.before.units + burned.units
+  spec base = if grams_in < grams_out { -grams_expected } else { grams_expected }
+  spec allowed = max((base * tolerance.percent.units).floor_div(100_000), tolerance.minimum.units)
+
+  claim if own.is_empty() {
+    fails :no_delivery
+  } else if max(max(grams_in, grams_out), grams_expected) > 1_000_000_000_000_000_000 {
+    fails :too_heavy
+  } else {
+    succeeds
+  }
+
+  claim if succeeds {
+    figures = result.figures()
+    figures.flight == flight
+      and figures.deliveries == own
+      and figures.total_in.units == grams_in
+      and figures.total_out.units == grams_out
+      and figures.metered.units == grams_in - grams_out
+      and figures.gauges == gauges
+      and figures.burned == burned
+      and figures.expected.units == grams_expected
+      and figures.difference.units == grams_in - grams_out - grams_expected
+      and figures.tolerance.units == allowed
+      and figures.required == required
+  }
+
+  claim if succeeds { result.follows_from_its_figures() }
+
   deliveries = @deliveries_for(flight)
   if deliveries.is_empty() { fail :no_delivery }
 
@@ -134,4 +175,31 @@ pub fn FuelLog.check_flight(
 
   reasons = figures.hold_reasons()
   if reasons.is_empty() { :cleared(figures) } else { :held(figures, reasons) }
+}
+
+// The claims above are written in terms of these definitions.
+
+pub spec fn grams_moved(deliveries: [Delivery], direction: Direction) -> Int {
+  deliveries.sum(it => if it.direction == direction { it.uplift.mass.units } else { 0 })
+}
+
+// Whether a flight is cleared exactly when no reason applies, and otherwise has each that does.
+pub spec fn Clearance.follows_from_its_figures(self) -> Bool {
+  figures = @figures()
+  allowed = figures.tolerance.units
+  surplus = figures.gauges.after.units - figures.required.units
+  has_discrepancy = max(figures.difference.units, -figures.difference.units) > allowed
+  is_short = surplus < 0
+  is_over = surplus > allowed
+
+  match self {
+    :cleared(_) => not has_discrepancy and not is_short and not is_over
+    :held(_, [:discrepancy]) => has_discrepancy and not is_short and not is_over
+    :held(_, [:short(mass)]) => not has_discrepancy and is_short and mass.units == -surplus
+    :held(_, [:over(mass)]) => not has_discrepancy and is_over and mass.units == surplus
+    :held(_, [:discrepancy, :short(mass)]) =>
+      has_discrepancy and is_short and mass.units == -surplus
+    :held(_, [:discrepancy, :over(mass)]) => has_discrepancy and is_over and mass.units == surplus
+    :held(_, _) => false
+  }
 }

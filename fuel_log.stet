@@ -163,8 +163,13 @@ pub FuelLog is StandIn {
   fn stand_in(self) -> SavedLog { SavedLog { deliveries: @deliveries } }
 
   fn from_stand_in(take saved: SavedLog) -> FuelLog? {
+    claim (result is not none) == has_each_once(old saved.deliveries)
+    claim if result is some(log) { log.deliveries == old saved.deliveries }
+
     var log = FuelLog.new()
-    for delivery in take saved.deliveries {
+    for at, delivery in take saved.deliveries {
+      invariant log.deliveries == (old saved.deliveries)[..at]
+
       if log.by_id.has(delivery.id()) { return none }
       log.append(delivery)
     }
@@ -179,6 +184,14 @@ pub FuelLog is Json, Bytes
 
 pub spec fn Delivery.is_known_by(self, truck: Str, reading: Reading) -> Bool {
   @truck == truck and @uplift.reading.totalizer.before == reading.totalizer.before
+}
+
+pub spec fn has_each_once(deliveries: [Delivery]) -> Bool {
+  every later in 0..deliveries.size {
+    every earlier in 0..later {
+      not deliveries[earlier].is_known_by(deliveries[later].truck, deliveries[later].uplift.reading)
+    }
+  }
 }
 
 // Whether the delivery at this position is the flight's, and is its truck's latest.

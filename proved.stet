@@ -1,6 +1,8 @@
 // Rules that span more than one call. This file is only here for its proofs, and the package's
 // users can't import it.
-import ./fuel_uplift { Expansion, Gauges, Reading, Tolerance, Totalizer, Uplift, Volume }
+import ./fuel_uplift {
+  Clearance, Expansion, FuelLog, Gauges, Mass, Reading, Tolerance, Totalizer, Uplift, Volume,
+}
 
 // Wherever the totalizer starts, and whether or not it rolls over, what was pumped is what's read.
 pub proof fn a_rollover_loses_no_fuel(totalizer: Totalizer, pumped: Volume) {
@@ -61,5 +63,63 @@ pub proof fn missing_litres_never_pass(uplift: Uplift, gauges: Gauges, tolerance
 
   claim if uplift.volume.units > 2 * tolerance.minimum.units {
     fuel_uplift.compare(uplift, gauges, tolerance) is :discrepancy(_)
+  }
+}
+
+// However a log was made, no two of its deliveries have the same truck and before reading.
+pub proof fn no_delivery_is_in_a_log_twice(log: FuelLog) {
+  claim fuel_uplift.has_each_once(log.deliveries)
+}
+
+// A log's stand-in is what's saved. The claims on recording and checking depend only on a log's
+// deliveries, so one that has the same deliveries acts the same.
+pub proof fn a_log_is_rebuilt_from_its_stand_in(log: FuelLog) {
+  claim FuelLog.from_stand_in(log.stand_in()) is some(rebuilt)
+    and rebuilt.deliveries == log.deliveries
+}
+
+fn checked(
+  log: FuelLog,
+  flight: Str,
+  gauges: Gauges,
+  tolerance: Tolerance,
+  required: Mass,
+  burned: Mass,
+) -> Clearance? {
+  log.check_flight(flight, gauges, tolerance, required, burned) catch _ { return none }
+}
+
+// Whatever the meters say, however wide the tolerance is, and whatever was burned.
+pub proof fn no_flight_is_cleared_without_its_fuel(
+  log: FuelLog,
+  flight: Str,
+  gauges: Gauges,
+  tolerance: Tolerance,
+  required: Mass,
+  burned: Mass,
+) {
+  claim if checked(log, flight, gauges, tolerance, required, burned) is some(:cleared(_)) {
+    gauges.after >= required
+  }
+}
+
+pub proof fn one_delivery_never_clears_two_flights(
+  log: FuelLog,
+  first: Str,
+  second: Str,
+  gauges: Gauges,
+  tolerance: Tolerance,
+  required: Mass,
+  burned: Mass,
+) {
+  require first != second
+
+  claim if checked(log, first, gauges, tolerance, required, burned) is some(a)
+      and checked(log, second, gauges, tolerance, required, burned) is some(b) {
+    every delivery in a.figures().deliveries {
+      every other in b.figures().deliveries {
+        not other.is_known_by(delivery.truck, delivery.uplift.reading)
+      }
+    }
   }
 }
