@@ -1,23 +1,18 @@
 // A dispatch program that checks three flights before they leave.
-import fuel_uplift { Gauges, Mass, Meter, Reading, Tolerance, Totalizer }
+import fuel_uplift { FuelLog, Gauges, Mass, Meter, Reading, Tolerance, Totalizer }
 
 const tolerance = Tolerance { percent: 2, minimum: 100 }
 
-data Flight { number: Text, truck: Text, ordered: Mass, gauges: Gauges }
+// `required` is the fuel that the flight plan orders on board.
+data Flight { number: Text, trucks: List<Text>, required: Mass, gauges: Gauges }
 
-// Anything but a verdict that's within tolerance holds the flight, including a meter that can't be
-// read.
-fn clearance(flight: Flight) -> Text {
-  verdict = fuel_uplift.check_uplift(flight.truck, flight.gauges, tolerance) catch e {
-    return "hold, not checked: {e}"
-  }
-
-  match verdict {
-    :discrepancy(figures) => "hold, discrepancy: {figures}"
-    // The meter and the gauges can agree on an amount that isn't the one in the flight plan.
-    :within_tolerance(figures) if tolerance.is_exceeded(figures.uplift.mass, flight.ordered) =>
-      "hold, {flight.ordered} kg was ordered: {figures}"
-    :within_tolerance(figures) => "cleared: {figures}"
+// A truck that can't be recorded holds the flight, since the check would leave its fuel out.
+fn clearance(edit log: FuelLog, flight: Flight) -> Text {
+  {
+    for truck in flight.trucks { log.record(flight.number, truck, :into_aircraft) }
+    "{log.check_flight(flight.number, flight.gauges, tolerance, flight.required)}"
+  } catch e {
+    "{flight.number} HELD, not checked: {e}"
   }
 }
 
@@ -47,25 +42,26 @@ fn main() {
   flights = [
     Flight {
       number: "XY101",
-      truck: "T1",
-      ordered: 9_900,
+      trucks: ["T1"],
+      required: 12_900,
       gauges: Gauges { before: 3_000, after: 12_900 },
     },
     Flight {
       number: "XY202",
-      truck: "T2",
-      ordered: 4_000,
+      trucks: ["T2"],
+      required: 6_100,
       gauges: Gauges { before: 2_100, after: 5_800 },
     },
     Flight {
       number: "XY303",
-      truck: "T3",
-      ordered: 6_000,
+      trucks: ["T3"],
+      required: 7_800,
       gauges: Gauges { before: 1_800, after: 4_000 },
     },
   ]
 
+  var log = FuelLog.new()
   with Meter = Apron {} {
-    for flight in flights { Console.print("{flight.number} {clearance(flight)}") }
+    for flight in flights { Console.print(clearance(edit log, flight)) }
   }
 }
