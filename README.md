@@ -1,6 +1,6 @@
 # fuel_uplift
 
-A Stet package that checks the fuel a truck pumped into an aircraft. It reads the truck's meter, corrects the density to the fuel's temperature, converts litres to kilograms, and compares the result with the change on the aircraft's gauges. If they differ by more than the tolerance, it raises a discrepancy with the figures.
+A Stet package that checks the fuel a truck pumped into an aircraft. It reads the truck's meter, corrects the density to the fuel's temperature, converts litres to kilograms, and compares the result with the change on the aircraft's gauges. If they differ by more than the tolerance, it raises a discrepancy with the figures. It also keeps a log of many flights' deliveries, and checks a flight's whole fuelling against its flight plan.
 
 Add it to your project. It needs no grants.
 
@@ -46,7 +46,7 @@ That prints:
 
     hold: meter 9907.500 kg (12500.000 L at 792.600 kg/m³), gauges 10500.000 kg, difference -592.500 kg, tolerance 210.000 kg
 
-A verdict only says whether the meter and the gauges agree, so this example clears an aircraft that got no fuel at all. For a dispatch program, start from [demo/main.stet](demo/main.stet), which also checks the uplift against the flight plan's order.
+A verdict only says whether the meter and the gauges agree, so this example clears an aircraft that got no fuel at all. To clear a flight, [check its whole fuelling](#checking-a-flights-whole-fuelling), as [demo/main.stet](demo/main.stet) does.
 
 | Call | What it does |
 |-|-|
@@ -54,7 +54,7 @@ A verdict only says whether the meter and the gauges agree, so this example clea
 | `read_uplift(truck)` | Reads the meter, and returns the litres, the corrected density and the kilograms. |
 | `reading.uplift()` | Does the same for a reading that you already have. |
 | `compare(uplift, gauges, tolerance)` | Gives the verdict on an uplift that you already have. |
-| `tolerance.is_exceeded(mass, expected)` | Tests any mass against any expected one, such as the order. |
+| `tolerance.is_exceeded(mass, expected)` | Tests any mass against any expected one. |
 
 The first three fail with a `MeterError` if the meter can't be read, or its reading is impossible. Nothing is retried. A meter gives its truck's latest delivery, so read it before that truck fuels another aircraft.
 
@@ -78,7 +78,95 @@ All quantities are exact decimals: litres, kilograms, kg/m³ and percentages to 
 
 Each is none if the text isn't a number, is out of range, or would have to be rounded. For input that isn't text, use `units`, `from_float` or `from_decimal` in place of `read`, as in `Percent.of(Percentage.units(2_500))` for 2.5%.
 
-The meter's density is taken to be at 15 °C, and to fall by 0.74 kg/m³ for each degree warmer. That's a straight-line approximation for jet fuel. For another fuel, pass its figure to one of the first three calls, as in `expansion: 0.92`.
+The meter's density is taken to be at 15 °C, and to fall by 0.74 kg/m³ for each degree warmer. That's a straight-line approximation for jet fuel. For another fuel, pass its figure to one of the first three calls, as in `expansion: 0.92`. An expansion has no upper limit.
+
+## Checking a flight's whole fuelling
+Record each delivery in a `FuelLog` as its truck finishes, and then check the flight. Here two trucks fuel a wide-body, and a third takes some back out.
+
+```stet
+// src/fuelling/main.stet
+import json
+import ramp/fuel_uplift { FuelLog, Gauges, Meter, Reading, Tolerance, Totalizer }
+
+const tolerance = Tolerance { percent: 2, minimum: 100 }
+
+// If a truck can't be recorded this fails, since the check would leave its fuel out.
+fn fuel_and_check(edit log: FuelLog) -> Text {
+  log.record("XY1", "T1", :into_aircraft)
+  log.record("XY1", "T2", :into_aircraft)
+  log.record("XY1", "T3", :out_of_aircraft)
+
+  gauges = Gauges { before: 8_000, after: 94_700 }
+  clearance = log.check_flight("XY1", gauges, tolerance, required: 95_000, burned: 150)
+  match clearance {
+    :cleared(_) => "XY1 may leave"
+    :held(_, _) => "{clearance}"
+  }
+}
+
+// A real link would ask the truck.
+type Link {}
+
+Link is Meter {
+  fn read(self, truck: Str) -> Meter.read {
+    totalizer = match truck {
+      "T1" => Totalizer { before: 995_000, after: 55_000, range: 1_000_000 }
+      "T2" => Totalizer { before: 0, after: 50_000, range: 1_000_000 }
+      "T3" => Totalizer { before: 7_000, after: 8_250, range: 1_000_000 }
+      else => return :unknown_truck
+    }
+
+    :ok(Reading { totalizer, density: 800, temperature: 15 })
+  }
+}
+
+fn main() {
+  var log = FuelLog.new()
+  with Meter = Link {} {
+    Console.print(fuel_and_check(edit log) catch e { "hold, not checked: {e}" })
+
+    // A log that's read back still knows whose delivery that was.
+    log = json.decode<FuelLog>(json.encode(log))
+    log.record("XY2", "T1", :into_aircraft) catch e { Console.print("XY2: {e}") }
+  }
+}
+```
+
+That prints:
+
+```text
+XY1 HELD: 300.000 kg short of the required fuel
+gauges 8000.000 kg to 94700.000 kg, required 95000.000 kg, burned 150.000 kg
+metered 87000.000 kg (88000.000 kg in, 1000.000 kg out), expected 86850.000 kg
+difference 150.000 kg, tolerance 1737.000 kg
+T1 in: 48000.000 kg (60000.000 L at 800.000 kg/m³)
+T2 in: 40000.000 kg (50000.000 L at 800.000 kg/m³)
+T3 out: 1000.000 kg (1250.000 L at 800.000 kg/m³)
+XY2: that delivery is already recorded for flight XY1
+```
+
+**`log.record(flight, truck, direction, expansion)`** reads the truck's meter once. The expansion is jet fuel's if you leave it out. It fails with a `MeterError` as `read_uplift` does, or else with a `RecordError`, and a failure leaves the log as it was. A delivery of no litres fails with `:no_litres`.
+
+A delivery is known by its truck and its totalizer's before reading. If the log already has it for this flight, and it's that truck's latest in the log, the new reading, direction and expansion take the old ones' place. So asking twice is harmless, and a delivery that was resumed counts once. Otherwise it fails with `:already_recorded(flight)`, which names the flight that has it.
+
+**`log.check_flight(flight, gauges, tolerance, required, burned)`** reads no meter, and changes nothing. `required` is the fuel that the flight plan requires on board. `burned` is any that was burned between the two gauge readings, as by the APU, and is 0 if you leave it out.
+
+The metered total is the deliveries in, less the deliveries out. The expected uplift is the change on the gauges plus the fuel burned, and the tolerance's percentage is of that. But a metered total below zero is a defuel, and then the percentage is of the expected fall. The result is `:held(figures, reasons)` with each of these reasons that applies, or `:cleared(figures)` if none does.
+
+| Reason | When it applies |
+|-|-|
+| `:discrepancy` | The metered total and the expected uplift differ by more than the tolerance. |
+| `:short(mass)` | The gauges end below the required fuel, by even a gram. |
+| `:over(mass)` | The gauges end above the required fuel by more than the tolerance. |
+
+Each `mass` is how far the gauges are from the required fuel. The figures include the flight's deliveries, in the order first recorded. The check fails with `:no_delivery` if the flight has none, and with `:too_heavy` if its total in, total out or expected uplift is over 10^15 kg.
+
+**Saving.** Only the package can make or change a log, though you can read `log.deliveries`. You can save it as JSON or bytes, and once it's read back it acts as it did. It's refused if it holds a delivery twice, one of no litres, or an uplift that would be refused alone. Recording and checking don't search the log, so they stay quick with 100,000 deliveries.
+
+A log has these limits:
+- **It knows nothing of other logs or copies.** Two logs, or a log and an earlier save of it, can each count one delivery for a different flight. So keep one log, and save it after each recording. Tasks can't edit it at once, so have one task own it.
+- **It takes a totalizer that comes round to exactly an earlier start for the same delivery.** The new delivery is then refused, or replaces the earlier one if that's the same flight's and the truck's latest in the log.
+- It compares names exactly, and never forgets a delivery. If a flight number is used every day, put the date in its name.
 
 ## Testing with the stand-in meter
 A test that says `with fuel_uplift` gets a stand-in meter with no trucks.
@@ -118,14 +206,20 @@ Inside `simulate`, the stand-in also answers `:unreachable` by itself.
 - If the gauges didn't rise, an uplift of more than two litres for each kilogram of the fixed minimum never passes, with any expansion up to 1.5.
 - Every `Uplift` holds a possible reading, and the volume, density and mass that it comes to. So `compare` never passes or flags any other figures.
 - When there's no verdict, the `MeterError` is the one for the link's answer. It holds the meter's own fault code, or the reading that was refused. A bad totalizer is reported ahead of bad fuel, and bad fuel ahead of too great a mass.
+- No log holds two deliveries with the same truck and before reading, so no delivery is counted twice for one flight, or in two flights' checks of that log.
+- `record` reads the named truck's meter once. It adds or replaces that one delivery, or gives the error, exactly as described above, and leaves the other deliveries alone. A failure changes nothing.
+- A flight's check counts all of that flight's deliveries and no others, and its figures, its tolerance and its errors are as described above.
+- A flight is cleared exactly when it has no discrepancy, and is neither short nor over. A held one has every reason that applies, and how far short or over it is. Whatever the tolerance, none is cleared with its gauges below the required fuel.
+- A saved list of deliveries becomes a log exactly when it holds none twice, and the log has those deliveries in that order. Writing and reading the JSON or bytes is only tested.
 - No answer from the link makes the package panic.
 
 The proofs stop at what the package is given:
 - They don't cover your link, or show that its reading is the truck's own. `reading.uplift()` takes any possible reading, and `compare` can't tell which truck or delivery an uplift was for.
-- They cover the verdicts that the package returns. `Verdict` and `Figures` are plain data, so nothing vouches for one that you build or edit.
+- They don't show that every delivery was recorded, or that the flight, the direction and the fuel burned that you give are true. A saved log that was edited is accepted if it keeps the rules, as when a delivery is removed or given to another flight.
+- They cover the results that the package returns. `Verdict`, `Clearance` and their figures are plain data, so nothing vouches for one that you build or edit.
 - A wrong density or temperature that's inside the limits is accepted, as one in °F can be.
 - Nothing checks how well the straight line, or the expansion that you pass, fits your fuel.
 
-These are checked at run time: a saved `Uplift`'s reading and figures as it's read back, and the range of each `Mass`, `Percent` or `Expansion` that your code makes.
+These are checked at run time: a saved `Uplift`'s reading and figures as it's read back, alone or in a log, that each saved delivery has some litres, and the range of each `Mass`, `Percent` or `Expansion` that your code makes.
 
-These are only tested: the ten-second limit, that the largest mass is 10^15 kg, the default expansion, reads that overlap or are canceled, converting outside input, that a saved uplift reads back the same, the wording of messages, the stand-in meter, the demo and the two example files above.
+These are only tested: the ten-second limit, that the largest mass is 10^15 kg, the default expansion, reads that overlap or are canceled, converting outside input, that a saved uplift or log reads back the same, a large log's speed, the wording of messages and printed results, the stand-in meter, the demo and the three example files above.
