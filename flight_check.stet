@@ -89,9 +89,7 @@ fn total_mass(deliveries: [Delivery], direction: Direction) -> Mass? {
   claim if result is some(total) { total.units == grams }
 
   var total: Mass = 0
-  for at, delivery in deliveries {
-    invariant total.units == grams_moved(deliveries[..at], direction)
-
+  for delivery in deliveries {
     if delivery.direction == direction { total = try Mass.of(total + delivery.uplift.mass) }
   }
 

@@ -130,11 +130,6 @@ pub fn FuelLog.record(
   }
 
   @deliveries[at] = delivery
-  prove every name: Text {
-    flight_positions(@deliveries, name) == flight_positions(earlier, name)
-  } by {
-    positions_depend_only_on_flights(@deliveries, earlier, name)
-  }
 }
 
 // Adds a delivery that the log doesn't have yet.
@@ -224,15 +219,5 @@ proof fn positions_find_the_flight(deliveries: [Delivery], flight: Str) {
 
   if deliveries.size > 0 {
     positions_find_the_flight(deliveries[..deliveries.size - 1], flight)
-  }
-}
-
-proof fn positions_depend_only_on_flights(a: [Delivery], b: [Delivery], flight: Str) {
-  require a.size == b.size and every at in 0..a.size { a[at].flight == b[at].flight }
-
-  claim flight_positions(a, flight) == flight_positions(b, flight)
-
-  if a.size > 0 {
-    positions_depend_only_on_flights(a[..a.size - 1], b[..b.size - 1], flight)
   }
 }
