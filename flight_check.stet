@@ -69,7 +69,7 @@ Clearance is Shown {
   }
 }
 
-// Why a flight couldn't be checked. Neither of these says whether it has the right fuel.
+// Why a flight couldn't be checked or closed. Neither of these says whether it has the right fuel.
 pub type CheckError = no_delivery | too_heavy
 
 CheckError is Shown {

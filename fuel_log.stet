@@ -32,10 +32,19 @@ fn Delivery.id(self) -> DeliveryId {
   DeliveryId { truck: @truck, start: @uplift.reading.totalizer.before }
 }
 
-// The deliveries are in the order that they were first recorded. The other fields hold positions in
-// that list, so that no call has to search it.
+// What a log keeps of one truck's deliveries to flights that were closed. The truck's meter may
+// still show one of them, and it mustn't count for another flight.
+data ClosedDeliveries {
+  flight_by_start: Map<Litres, Text>,
+  // Whether the truck's latest delivery is among them. If so, none of its others can be replaced.
+  has_latest: Bool,
+}
+
+// The deliveries are those of the flights that aren't closed, in the order that they were first
+// recorded. The last three fields hold positions in that list, so that no call has to search it.
 pub type FuelLog {
   pub readonly deliveries: List<Delivery>,
+  closed: Map<Text, ClosedDeliveries>,
   by_id: Map<DeliveryId, Size>,
   by_flight: Map<Text, List<Size>>,
   latest_by_truck: Map<Text, Size>,
@@ -51,13 +60,16 @@ pub type FuelLog {
   claim every truck, at in @latest_by_truck {
     at < @deliveries.size and @deliveries[at].truck == truck
   }
+  claim every id, _ in @by_id {
+    not (@closed.get(id.truck) is some(closed) and closed.flight_by_start.has(id.start))
+  }
 
 pub FuelLog is Equal
 
 pub fn FuelLog.new() -> FuelLog {
   claim result.deliveries.is_empty()
 
-  FuelLog { deliveries: [], by_id: Map(), by_flight: Map(), latest_by_truck: Map() }
+  FuelLog { deliveries: [], closed: Map(), by_id: Map(), by_flight: Map(), latest_by_truck: Map() }
 }
 
 // Returns a flight's deliveries, in the order that they were first recorded.
@@ -69,10 +81,19 @@ fn FuelLog.deliveries_for(self, flight: Str) -> List<Delivery> {
   positions.map(at => @deliveries[at])
 }
 
+// Returns the closed flight that had this delivery, if any did.
+fn FuelLog.closed_flight(self, id: DeliveryId) -> Text? {
+  (try @closed.get(id.truck)).flight_by_start.get(id.start)
+}
+
+fn FuelLog.is_latest_closed(self, truck: Str) -> Bool {
+  @closed.get(truck) is some(closed) and closed.has_latest
+}
+
 // Why a delivery that was measured wasn't recorded.
 pub type RecordError =
   | no_litres
-  | already_recorded(Text)  // This holds the flight that has the delivery.
+  | already_recorded(Text)  // This holds the flight that has the delivery, which may be closed.
 
 RecordError is Shown {
   fn text(self) -> Text {
@@ -85,7 +106,8 @@ RecordError is Shown {
 
 // Reads a truck's meter once, and records its latest delivery for a flight. If the flight already
 // has that delivery, and the log has no later one by the truck, it's replaced. So asking twice is
-// harmless, and a delivery that was resumed counts once. A failure leaves the log as it was.
+// harmless, and a delivery that was resumed counts once. One whose flight was closed is refused.
+// A failure leaves the log as it was.
 pub fn FuelLog.record(
   edit self,
   flight: Str,
@@ -123,13 +145,49 @@ pub fn FuelLog.record(
   if uplift.volume == 0 { fail RecordError.no_litres }
 
   delivery = Delivery { flight, truck, direction, uplift }
-  at = @by_id.get(delivery.id()) else return @append(delivery)
+  id = delivery.id()
+  if @closed_flight(id) is some(holder) { fail RecordError.already_recorded(holder) }
+
+  at = @by_id.get(id) else {
+    if edit @closed.get(truck) is some(closed) { closed.has_latest = false }
+    return @append(delivery)
+  }
+
   holder = @deliveries[at].flight
-  if holder != flight or @latest_by_truck.get(truck) != at {
+  if holder != flight or @latest_by_truck.get(truck) != at or @is_latest_closed(truck) {
     fail RecordError.already_recorded(holder)
   }
 
   @deliveries[at] = delivery
+}
+
+// Takes a flight's deliveries out of the log, and returns them in the order that they were first
+// recorded. The name is then free for a later flight, but those deliveries can't be recorded again.
+// This fails only with `:no_delivery`, and then leaves the log as it was.
+pub fn FuelLog.close_flight(edit self, flight: Str) -> List<Delivery> fails CheckError
+    uses nothing {
+  archive = @deliveries_for(flight)
+  if archive.is_empty() { fail :no_delivery }
+
+  // The deliveries that stay move up the list, so their positions are worked out again.
+  var rest = FuelLog { ..FuelLog.new(), closed: @closed }
+  for at, delivery in @deliveries {
+    if delivery.flight == flight {
+      rest.remember_closed(delivery, is_latest: @latest_by_truck.get(delivery.truck) == at)
+    } else {
+      rest.append(delivery)
+    }
+  }
+
+  self = rest
+  archive
+}
+
+fn FuelLog.remember_closed(edit self, delivery: Delivery, is_latest: Bool) {
+  nothing_yet = ClosedDeliveries { flight_by_start: Map(), has_latest: false }
+  edit closed = @closed.get_or_insert(delivery.truck, nothing_yet)
+  closed.flight_by_start[delivery.id().start] = delivery.flight
+  if is_latest { closed.has_latest = true }
 }
 
 // Adds a delivery that the log doesn't have yet.
@@ -144,9 +202,9 @@ fn FuelLog.append(edit self, take delivery: Delivery) {
   @deliveries.push(delivery)
 }
 
-// A log is saved as just its deliveries, and its positions are worked out again as it's read back.
-// Any module can call `from_stand_in`, so the field is private to keep them from making up a log.
-type SavedLog { deliveries: List<Delivery> }
+// A log is saved without its positions, which are worked out again as it's read back. Any module
+// can call `from_stand_in`, so the fields are private to keep them from making up a log.
+type SavedLog { deliveries: List<Delivery>, closed: Map<Text, ClosedDeliveries> = Map() }
 
 pub Direction is Json, Bytes
 pub Delivery is Json, Bytes
@@ -155,17 +213,18 @@ pub SavedLog is Json, Bytes
 pub FuelLog is StandIn {
   rejection = "must hold each delivery once"
 
-  fn stand_in(self) -> SavedLog { SavedLog { deliveries: @deliveries } }
+  fn stand_in(self) -> SavedLog { SavedLog { deliveries: @deliveries, closed: @closed } }
 
   fn from_stand_in(take saved: SavedLog) -> FuelLog? {
     claim (result is not none) == has_each_once(old saved.deliveries)
     claim if result is some(log) { log.deliveries == old saved.deliveries }
 
-    var log = FuelLog.new()
+    var log = FuelLog { ..FuelLog.new(), closed: take saved.closed }
     for at, delivery in take saved.deliveries {
       invariant log.deliveries == (old saved.deliveries)[..at]
 
-      if log.by_id.has(delivery.id()) { return none }
+      id = delivery.id()
+      if log.by_id.has(id) or log.closed_flight(id) is not none { return none }
       log.append(delivery)
     }
 

@@ -1,6 +1,6 @@
 // Helpers for the tests of a fuel log.
 import fuel_uplift {
-  Celsius, Clearance, Direction, FuelLog, Gauges, Litres, Mass, Meter, Reading, Tolerance,
+  Celsius, Clearance, Delivery, Direction, FuelLog, Gauges, Litres, Mass, Meter, Reading, Tolerance,
   Totalizer,
 }
 
@@ -32,4 +32,35 @@ pub fn check_xy1(
   burned: Mass = 0,
 ) -> Clearance {
   log.check_flight("XY1", Gauges { before, after }, usual, required, burned)
+}
+
+// Has a truck's totalizer show these readings, and records them for a flight.
+pub fn deliver(
+  edit log: FuelLog,
+  flight: Str,
+  truck: Str,
+  before: Litres,
+  after: Litres,
+  direction: Direction = :into_aircraft,
+) {
+  set_meter(truck, before, after)
+  log.record(flight, truck, direction)
+}
+
+// Returns a log in which XY2's delivery lies between XY1's two.
+pub fn two_flight_log() -> FuelLog {
+  var log = FuelLog.new()
+  deliver(edit log, "XY1", "T1", 0, 10_000)
+  deliver(edit log, "XY2", "T2", 0, 5_000)
+  deliver(edit log, "XY1", "T3", 0, 1_250, :out_of_aircraft)
+  log
+}
+
+// Checks XY2 against gauges that agree with that log.
+pub fn check_xy2(log: FuelLog) -> Clearance {
+  log.check_flight("XY2", Gauges { before: 1_000, after: 5_000 }, usual, required: 5_000)
+}
+
+pub fn summary(deliveries: [Delivery]) -> List<Text> {
+  deliveries.map(it => "{it.flight} {it.truck} {it.direction} {it.uplift.mass}")
 }

@@ -3,7 +3,9 @@ import bytes { Bytes }
 import codec
 import fuel_uplift { Direction, Expansion, FuelLog, Kilograms, Litres, Density, Reading, Totalizer }
 import json { Json }
-import ./fuelling { check_xy1, set_meter, usual, wide_body_log }
+import ./fuelling {
+  check_xy1, check_xy2, deliver, set_meter, summary, two_flight_log, usual, wide_body_log,
+}
 
 with fuel_uplift
 
@@ -43,6 +45,19 @@ test "a log that's read back knows each truck's latest delivery" {
 }
 
 test "an empty log reads back" { expect read_back(FuelLog.new()) == FuelLog.new() }
+
+test "a log is smaller once a flight is closed, and reads back without that flight" {
+  var original = two_flight_log()
+  _ = original.close_flight("XY1")
+  expect json.encode(original).size < json.encode(two_flight_log()).size
+  expect bytes.encode(original).size < bytes.encode(two_flight_log()).size
+
+  var log = read_back(original)
+  expect log == original and summary(log.deliveries) == ["XY2 T2 in 4000.000"]
+  expect check_xy2(log) == check_xy2(two_flight_log())
+  expect check_xy1(log, 0, 7_000, 7_000) fails :no_delivery
+  expect log.record("XY2", "T1", :into_aircraft) fails :already_recorded("XY1")
+}
 
 // The first version with a log wrote these for the wide-body.
 const saved_json = `{"deliveries":[{"flight":"XY1","truck":"T1","direction":"into_aircraft",`
