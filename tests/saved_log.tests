@@ -1,7 +1,10 @@
 // These save a log and read it back, as a dispatch program that restarts would.
 import bytes { Bytes }
 import codec
-import fuel_uplift { Direction, Expansion, FuelLog, Kilograms, Litres, Density, Reading, Totalizer }
+import fuel_uplift {
+  Direction, Expansion, FlightFigures, FuelLog, Kilograms, Litres, Density, Meter, Reading,
+  Totalizer,
+}
 import json { Json }
 import ./fuelling {
   check_xy1, check_xy2, deliver, set_meter, summary, two_flight_log, usual, wide_body_log,
@@ -59,6 +62,41 @@ test "a log is smaller once a flight is closed, and reads back without that flig
   expect log.record("XY2", "T1", :into_aircraft) fails :already_recorded("XY1")
 }
 
+test "a saved log keeps only the truck, the start and the flight of a closed delivery" {
+  var log = wide_body_log()
+  _ = log.close_flight("XY1")
+  expect json.encode(log)
+    == `{"deliveries":[],"closed":{`
+      + `"T1":{"flight_by_start":[[995000.000,"XY1"]],"has_latest":true},`
+      + `"T2":{"flight_by_start":[[0.000,"XY1"]],"has_latest":true}}}`
+}
+
+// The delivery's figures take as little room as they can, so that there's the least to gain.
+test "closing even the smallest delivery makes a saved log smaller" {
+  name = "x".repeat(each(0, 1_000))
+  var log = if each(true, false) { FuelLog.new() } else { wide_body_log() }
+  totalizer = Totalizer { before: 0, after: 0.001, range: 0.002 }
+  Meter.set_reading(name, Reading { totalizer, density: 600, temperature: 0 })
+  log.record(name, name, :into_aircraft, expansion: 0)
+
+  earlier = copy log
+  _ = log.close_flight(name)
+  expect json.encode(log).size < json.encode(earlier).size
+  expect bytes.encode(log).size < bytes.encode(earlier).size
+}
+
+test "a log that's read back knows whether a truck's latest delivery was closed" {
+  var original = two_flight_log()
+  deliver(edit original, "XY1", "T2", 5_000, 6_000)
+  deliver(edit original, "XY2", "T1", 10_000, 11_000)
+  _ = original.close_flight("XY1")
+
+  var log = read_back(original)
+  expect deliver(edit log, "XY2", "T2", 0, 6_000) fails :already_recorded("XY2")
+  deliver(edit log, "XY2", "T1", 10_000, 12_000)
+  expect summary(log.deliveries) == ["XY2 T2 in 4000.000", "XY2 T1 in 1600.000"]
+}
+
 // The first version with a log wrote these for the wide-body.
 const saved_json = `{"deliveries":[{"flight":"XY1","truck":"T1","direction":"into_aircraft",`
   + `"uplift":{"reading":{"totalizer":{"before":995000.000,"after":55000.000,"range":1000000.000},`
@@ -80,12 +118,50 @@ test "a log that was saved earlier reads back" {
     == wide_body_log()
 }
 
+// The last version that couldn't close a flight wrote these for `two_flight_log`.
+const two_flights_json = `{"deliveries":[`
+  + `{"flight":"XY1","truck":"T1","direction":"into_aircraft",`
+  + `"uplift":{"reading":{"totalizer":{"before":0.000,"after":10000.000,"range":1000000.000},`
+  + `"density":800.000,"temperature":15.00},`
+  + `"expansion":0.740,"volume":10000.000,"density":800.000,"mass":8000.000}},`
+  + `{"flight":"XY2","truck":"T2","direction":"into_aircraft",`
+  + `"uplift":{"reading":{"totalizer":{"before":0.000,"after":5000.000,"range":1000000.000},`
+  + `"density":800.000,"temperature":15.00},`
+  + `"expansion":0.740,"volume":5000.000,"density":800.000,"mass":4000.000}},`
+  + `{"flight":"XY1","truck":"T3","direction":"out_of_aircraft",`
+  + `"uplift":{"reading":{"totalizer":{"before":0.000,"after":1250.000,"range":1000000.000},`
+  + `"density":800.000,"temperature":15.00},`
+  + `"expansion":0.740,"volume":1250.000,"density":800.000,"mass":1000.000}}]}`
+
+const two_flights_bytes = "81fa87a304890207188a482a5b43585931c0c8db425431856f472277c579f2a8a6e71a"
+  + "8096981a00350c83c740227761b419dc051a00350c83a7667bc70ef61a809698001b00ca9a3b19e4021a00127a43"
+  + "585932c0c8db425432856f472277c579f2a8a6e71a404b4c1a00350c83c740227761b419dc051a00350c83a7667b"
+  + "c70ef61a404b4c001b00ca9a3b19e4021a00093d43585931c050c9425433856f472277c579f2a8a6e71ad012131a"
+  + "00350c83c740227761b419dc051a00350c83a7667bc70ef61ad01213001b00ca9a3b19e4021a40420f"
+
+test "a flight can be closed in a log that was saved before closing was added" {
+  restored = if each(true, false) {
+    json.try_decode<FuelLog>(two_flights_json)
+  } else {
+    bytes.try_decode<FuelLog>(codec.from_hex(two_flights_bytes) else panic("that's hex"))
+  }
+
+  var log = restored else panic("a log that was saved reads back")
+  expect log == two_flight_log()
+  xy2 = check_xy2(log)
+  expect xy2 is :cleared(FlightFigures { metered: 4_000, tolerance: 100, .. })
+
+  expect summary(log.close_flight("XY1")) == ["XY1 T1 in 8000.000", "XY1 T3 out 1000.000"]
+  expect summary(log.deliveries) == ["XY2 T2 in 4000.000"] and check_xy2(log) == xy2
+  expect check_xy1(log, 0, 7_000, 7_000) fails :no_delivery
+}
+
 test "a file with no list of deliveries isn't taken for an empty log" {
   expect json.try_decode<FuelLog>(each("", `{}`, `{"deliveries":null}`, "[]")) is none
   expect bytes.try_decode<FuelLog>([]) is none
 }
 
-// These have the fields of a saved log, and none of its rules.
+// These have the fields of a saved log with no closed flight, and none of its rules.
 data RawLog is Json, Bytes { deliveries: List<RawDelivery> }
 data RawDelivery { flight: Text, truck: Text, direction: Direction, uplift: RawUplift }
 
@@ -153,4 +229,19 @@ test "a saved log is refused if it holds an uplift that would be refused alone" 
     uplift.density = 0.8
     uplift.mass = 48
   })
+}
+
+data RawClosed { flight_by_start: Map<Litres, Text>, has_latest: Bool }
+data RawClosedLog is Json, Bytes { deliveries: List<RawDelivery>, closed: Map<Text, RawClosed> }
+
+test "a saved log is refused if a delivery is both listed and closed" {
+  var log = wide_body_log()
+  _ = log.close_flight("XY1")
+  var raw = json.decode<RawClosedLog>(json.encode(log))
+  expect bytes.try_decode<FuelLog>(bytes.encode(raw)) == log
+
+  delivery = json.decode<RawLog>(saved_json).deliveries[each(0, 1)]
+  raw.deliveries.push(RawDelivery { ..delivery, flight: each("XY1", "XY2") })
+  expect bytes.try_decode<FuelLog>(bytes.encode(raw)) is none
+  expect complaint(json.encode(raw)).contains("must hold each delivery once")
 }
