@@ -3,8 +3,8 @@
 import bytes
 import ./fuelling { set_meter }
 import fuel_uplift {
-  Direction, FuelLog, Gauges, HoldReason, Kilograms, Litres, Mass, Meter, Percent, Percentage,
-  RecordError, Tolerance, Volume,
+  Delivery, Direction, FuelLog, Gauges, HoldReason, Kilograms, Litres, Mass, Meter, Percent,
+  Percentage, RecordError, Tolerance, Volume,
 }
 import json
 
@@ -24,7 +24,10 @@ data Entry {
   direction: Direction,
 }
 
-type Step = record(Entry) | lose_link(Entry) | save_as_json | save_as_bytes
+// The model never drops a delivery, and only marks it when its flight is closed.
+data Row { entry: Entry, is_closed: Bool = false }
+
+type Step = record(Entry) | lose_link(Entry) | close(Flight) | save_as_json | save_as_bytes
 
 // Returns the log's answer, in the words that `model_record` uses.
 fn real_record(edit log: FuelLog, entry: Entry) -> Text {
@@ -47,27 +50,53 @@ fn real_record(edit log: FuelLog, entry: Entry) -> Text {
   "recorded"
 }
 
-fn model_record(edit model: List<Entry>, entry: Entry) -> Text {
+fn model_record(edit model: List<Row>, entry: Entry) -> Text {
   if entry.thousands == 0 { return "no litres" }
 
-  if model.find_where(it => it.truck == entry.truck and it.start == entry.start) is some(at) {
-    is_latest = not model[at + 1..].any(it => it.truck == entry.truck)
-    if model[at].flight != entry.flight or not is_latest {
-      return "held by {model[at].flight.name}"
+  known = model.find_where(it => it.entry.truck == entry.truck and it.entry.start == entry.start)
+  if known is some(at) {
+    is_latest = not model[at + 1..].any(it => it.entry.truck == entry.truck)
+    if model[at].is_closed or model[at].entry.flight != entry.flight or not is_latest {
+      return "held by {model[at].entry.flight.name}"
     }
 
-    model[at] = entry
+    model[at].entry = entry
   } else {
-    model.push(entry)
+    model.push(Row { entry })
   }
 
   "recorded"
 }
 
+fn open_entries(model: [Row]) -> List<Entry> {
+  model.filter(it => not it.is_closed).map(it => it.entry)
+}
+
 fn Entry.grams(self) -> Int { 800_000 * @thousands }
 
-fn expect_same_deliveries(log: FuelLog, model: [Entry], flight: Flight) {
-  own = model.filter(it => it.flight == flight)
+fn expect_same_list(deliveries: [Delivery], entries: [Entry]) {
+  expect deliveries.map(it => "{it.flight} {it.truck} {it.direction} {it.uplift.mass.units}")
+    == entries.map(it => "{it.flight.name} {it.truck.name} {it.direction} {it.grams()}")
+}
+
+fn expect_same_closing(edit log: FuelLog, edit model: List<Row>, flight: Flight) {
+  own = open_entries(model).filter(it => it.flight == flight)
+  if own.is_empty() {
+    expect log.close_flight(flight.name) fails :no_delivery
+    return
+  }
+
+  earlier = copy log
+  expect_same_list(log.close_flight(flight.name), own)
+  expect json.encode(log).size < json.encode(earlier).size
+  expect bytes.encode(log).size < bytes.encode(earlier).size
+  for edit row in model {
+    if row.entry.flight == flight { row.is_closed = true }
+  }
+}
+
+fn expect_same_deliveries(log: FuelLog, model: [Row], flight: Flight) {
+  own = open_entries(model).filter(it => it.flight == flight)
   gauges = Gauges { before: 0, after: 0 }
   strict = Tolerance { percent: 0, minimum: 0 }
   if own.is_empty() {
@@ -76,14 +105,13 @@ fn expect_same_deliveries(log: FuelLog, model: [Entry], flight: Flight) {
   }
 
   figures = log.check_flight(flight.name, gauges, strict, 0).figures()
-  expect figures.deliveries.map(it => "{it.truck} {it.direction} {it.uplift.mass.units}")
-    == own.map(it => "{it.truck.name} {it.direction} {it.grams()}")
+  expect_same_list(figures.deliveries, own)
   expect figures.metered.units
     == own.sum(it => if it.direction is :into_aircraft { it.grams() } else { -it.grams() })
 }
 
 test "a log agrees with a plain list, however often it's saved" (steps: List<Step>) {
-  var log = FuelLog.new(), model = List<Entry>()
+  var log = FuelLog.new(), model = List<Row>()
   for step in steps {
     match step {
       :record(entry) => expect real_record(edit log, entry) == model_record(edit model, entry)
@@ -91,11 +119,13 @@ test "a log agrees with a plain list, however often it's saved" (steps: List<Ste
         Meter.fail_next(entry.truck.name, :unreachable)
         expect real_record(edit log, entry) == "the meter can't be reached"
       }
+      :close(flight) => expect_same_closing(edit log, edit model, flight)
       :save_as_json => log = json.decode<FuelLog>(json.encode(log))
       :save_as_bytes =>
         log = bytes.try_decode<FuelLog>(bytes.encode(log)) else panic("it was saved")
     }
 
+    expect_same_list(log.deliveries, open_entries(model))
     for flight in Flight.all { expect_same_deliveries(log, model, flight) }
   }
 }
