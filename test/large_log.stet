@@ -1,5 +1,6 @@
-// Records 100,000 deliveries, checks every flight, and reads the log back. Each of those takes well
-// under a second, and would take far longer than the limit if every call searched the log.
+// Records 100,000 deliveries, checks every flight, reads the log back, and closes a flight. Each of
+// those takes well under a second, and would take far longer than its limit if it searched the log
+// for every delivery.
 import bytes
 import fuel_uplift {
   FuelLog, Gauges, Kilograms, Litres, Mass, Meter, Reading, Tolerance, Totalizer,
@@ -8,6 +9,7 @@ import json
 
 const delivery_count = 100_000
 const time_limit = 10s
+const closing_time_limit = 1s
 
 type Link { totalizer: Totalizer }
 
@@ -17,13 +19,13 @@ Link is Meter {
   }
 }
 
-fn timed(what: Str, work: fn() -> Bool) {
+fn timed(what: Str, work: fn() -> Bool, limit: Duration = time_limit) {
   start = Clock.monotonic()
   if not work() { panic("{what} gave a wrong answer") }
 
   taken = Clock.monotonic() - start
   Console.print("  {what}: {taken}")
-  if taken > time_limit { panic("{what} took {taken}") }
+  if taken > limit { panic("{what} took {taken}") }
 }
 
 // Offers every delivery to its flight, and returns how many were accepted. Each is of 800 kg.
@@ -56,6 +58,11 @@ fn clears_all(log: FuelLog, flights: Int) -> Bool {
   true
 }
 
+fn closes_first_flight(edit log: FuelLog, flights: Int) -> Bool {
+  archive = log.close_flight("XY0") catch _ { return false }
+  archive.size == delivery_count / flights and log.deliveries.size == delivery_count - archive.size
+}
+
 fn main() {
   for (flights, trucks) in [(1, 1), (1, delivery_count), (50_000, 20), (delivery_count, 1)] {
     Console.print("{flights} flights and {trucks} trucks")
@@ -67,5 +74,13 @@ fn main() {
     timed("checking and printing", () => clears_all(log, flights))
     timed("JSON", () => json.try_decode<FuelLog>(json.encode(log)) == log)
     timed("bytes", () => bytes.try_decode<FuelLog>(bytes.encode(log)) == log)
+
+    timed("closing", () => closes_first_flight(edit log, flights), limit: closing_time_limit)
+
+    // If there are other flights, each truck's latest delivery is for one of those.
+    still_open = if flights == 1 { 0 } else { trucks }
+    timed("recording after closing", () => record_all(edit log, flights, trucks) == still_open)
+    timed("JSON after closing", () => json.try_decode<FuelLog>(json.encode(log)) == log)
+    timed("bytes after closing", () => bytes.try_decode<FuelLog>(bytes.encode(log)) == log)
   }
 }
