@@ -68,6 +68,11 @@ pub FuelLog is Equal
 
 pub fn FuelLog.new() -> FuelLog {
   claim result.deliveries.is_empty()
+  claim every truck: Text {
+    every start: Litres { result.closed_under(truck, start) is none }
+  }
+
+  claim every truck: Text { not result.has_closed_latest(truck) }
 
   FuelLog { deliveries: [], closed: Map(), by_id: Map(), by_flight: Map(), latest_by_truck: Map() }
 }
@@ -126,7 +131,10 @@ pub fn FuelLog.record(
       at = known else earlier.size
       if reading.totalizer.after == reading.totalizer.before {
         fails RecordError.no_litres
-      } else if known is none or can_replace(earlier, at, flight) {
+      } else if (old self).closed_under(truck, reading.totalizer.before) is some(closed) {
+        fails RecordError.already_recorded(holder) and holder == closed
+      } else if known is none
+          or (can_replace(earlier, at, flight) and not (old self).has_closed_latest(truck)) {
         succeeds
           and changes_only(earlier, @deliveries, at)
           and @deliveries[at].flight == flight
@@ -139,6 +147,18 @@ pub fn FuelLog.record(
     } else {
       fails MeterError(error) and error.explains(answer, expansion)
     }
+  }
+
+  // No closed delivery is forgotten, but one stops being its truck's latest if another is added.
+  claim every other: Text {
+    every start: Litres {
+      @closed_under(other, start) == (old self).closed_under(other, start)
+    }
+  }
+
+  claim every other: Text {
+    is_added_to = other == truck and @deliveries.size > earlier.size
+    @has_closed_latest(other) == ((old self).has_closed_latest(other) and not is_added_to)
   }
 
   uplift = read_uplift(truck, expansion)
@@ -166,12 +186,40 @@ pub fn FuelLog.record(
 // This fails only with `:no_delivery`, and then leaves the log as it was.
 pub fn FuelLog.close_flight(edit self, flight: Str) -> List<Delivery> fails CheckError
     uses nothing {
+  spec earlier = old @deliveries
+  spec own = earlier.filter(delivery => delivery.flight == flight)
+
+  claim if own.is_empty() { fails :no_delivery } else { succeeds and result == own }
+  claim if fails { identical(self, old self) }
+  claim if succeeds {
+    @deliveries == earlier.filter(delivery => delivery.flight != flight)
+  }
+
+  claim if succeeds { @adds_closed(old self, earlier, flight) }
+  claim if succeeds {
+    every truck: Text {
+      @has_closed_latest(truck)
+        == ((old self).has_closed_latest(truck) or ends_with(earlier, truck, flight))
+    }
+  }
+
   archive = @deliveries_for(flight)
   if archive.is_empty() { fail :no_delivery }
 
   // The deliveries that stay move up the list, so their positions are worked out again.
   var rest = FuelLog { ..FuelLog.new(), closed: @closed }
   for at, delivery in @deliveries {
+    invariant rest.deliveries == @deliveries[..at].filter(it => it.flight != flight)
+    invariant every id, _ in rest.by_id { @by_id.get(id) is some(was_at) and was_at < at }
+    invariant rest.adds_closed(self, @deliveries[..at], flight)
+    invariant every truck: Text {
+      rest.has_closed_latest(truck)
+        == (@has_closed_latest(truck)
+          or (@latest_by_truck.get(truck) is some(latest)
+            and latest < at
+            and @deliveries[latest].flight == flight))
+    }
+
     if delivery.flight == flight {
       rest.remember_closed(delivery, is_latest: @latest_by_truck.get(delivery.truck) == at)
     } else {
@@ -184,6 +232,8 @@ pub fn FuelLog.close_flight(edit self, flight: Str) -> List<Delivery> fails Chec
 }
 
 fn FuelLog.remember_closed(edit self, delivery: Delivery, is_latest: Bool) {
+  proved require not @by_id.has(delivery.id())
+
   nothing_yet = ClosedDeliveries { flight_by_start: Map(), has_latest: false }
   edit closed = @closed.get_or_insert(delivery.truck, nothing_yet)
   closed.flight_by_start[delivery.id().start] = delivery.flight
@@ -192,7 +242,7 @@ fn FuelLog.remember_closed(edit self, delivery: Delivery, is_latest: Bool) {
 
 // Adds a delivery that the log doesn't have yet.
 fn FuelLog.append(edit self, take delivery: Delivery) {
-  proved require not @by_id.has(delivery.id())
+  proved require not @by_id.has(delivery.id()) and @closed_flight(delivery.id()) is none
   claim @deliveries == old @deliveries + [old delivery]
 
   at = @deliveries.size
@@ -216,12 +266,15 @@ pub FuelLog is StandIn {
   fn stand_in(self) -> SavedLog { SavedLog { deliveries: @deliveries, closed: @closed } }
 
   fn from_stand_in(take saved: SavedLog) -> FuelLog? {
-    claim (result is not none) == has_each_once(old saved.deliveries)
+    claim (result is not none)
+      == (has_each_once(old saved.deliveries) and (old saved).lists_none_closed())
     claim if result is some(log) { log.deliveries == old saved.deliveries }
+    claim if result is some(log) { identical(log.stand_in(), old saved) }
 
     var log = FuelLog { ..FuelLog.new(), closed: take saved.closed }
     for at, delivery in take saved.deliveries {
       invariant log.deliveries == (old saved.deliveries)[..at]
+      invariant identical(log.closed, old saved.closed)
 
       id = delivery.id()
       if log.by_id.has(id) or log.closed_flight(id) is not none { return none }
@@ -259,6 +312,49 @@ pub spec fn can_replace(deliveries: [Delivery], at: Int, flight: Str) -> Bool {
 pub spec fn changes_only(earlier: [Delivery], later: [Delivery], at: Int) -> Bool {
   later.size == max(earlier.size, at + 1)
     and every other in 0..earlier.size { other == at or later[other] == earlier[other] }
+}
+
+// The closed flight that had the truck's delivery with this before reading, if any did.
+pub spec fn FuelLog.closed_under(self, truck: Str, start: Litres) -> Text? {
+  if @closed.get(truck) is some(closed) { closed.flight_by_start.get(start) } else { none }
+}
+
+// Whether the last delivery that the log took from this truck has been closed.
+pub spec fn FuelLog.has_closed_latest(self, truck: Str) -> Bool {
+  @closed.has(truck) and @closed[truck].has_latest
+}
+
+// Whether the closed deliveries are the earlier log's, and this flight's among `deliveries`.
+pub spec fn FuelLog.adds_closed(
+  self,
+  earlier: FuelLog,
+  deliveries: [Delivery],
+  flight: Text,
+) -> Bool {
+  every truck: Text {
+    every start: Litres {
+      is_added = any it in deliveries {
+        it.flight == flight and it.truck == truck and it.uplift.reading.totalizer.before == start
+      }
+
+      @closed_under(truck, start)
+        == if is_added { some(flight) } else { earlier.closed_under(truck, start) }
+    }
+  }
+}
+
+// Whether a truck's last delivery in the list is this flight's.
+pub spec fn ends_with(deliveries: [Delivery], truck: Str, flight: Str) -> Bool {
+  any at in 0..deliveries.size {
+    deliveries[at].truck == truck and can_replace(deliveries, at, flight)
+  }
+}
+
+pub spec fn SavedLog.lists_none_closed(self) -> Bool {
+  every it in @deliveries {
+    not (@closed.has(it.truck)
+      and @closed[it.truck].flight_by_start.has(it.uplift.reading.totalizer.before))
+  }
 }
 
 spec fn flight_positions(deliveries: [Delivery], flight: Str) -> [Int] {

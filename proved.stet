@@ -1,7 +1,8 @@
 // Rules that span more than one call. This file is only here for its proofs, and the package's
 // users can't import it.
 import ./fuel_uplift {
-  Clearance, Expansion, FuelLog, Gauges, Mass, Reading, Tolerance, Totalizer, Uplift, Volume,
+  CheckError, Clearance, Delivery, Direction, Expansion, FuelLog, Gauges, Litres, Mass, Reading,
+  Tolerance, Totalizer, Uplift, Volume,
 }
 
 // Wherever the totalizer starts, and whether or not it rolls over, what was pumped is what's read.
@@ -71,11 +72,23 @@ pub proof fn no_delivery_is_in_a_log_twice(log: FuelLog) {
   claim fuel_uplift.has_each_once(log.deliveries)
 }
 
-// A log's stand-in is what's saved. The claims on recording and checking depend only on a log's
-// deliveries, so one that has the same deliveries acts the same.
+// However a log was made, it lists no delivery that was closed.
+pub proof fn no_closed_delivery_is_listed(log: FuelLog) {
+  claim every delivery in log.deliveries {
+    log.closed_under(delivery.truck, delivery.uplift.reading.totalizer.before) is none
+  }
+}
+
+// A log's stand-in is what's saved. The claims on recording, checking and closing depend only on
+// these three things, so a log that has the same ones acts the same.
 pub proof fn a_log_is_rebuilt_from_its_stand_in(log: FuelLog) {
   claim FuelLog.from_stand_in(log.stand_in()) is some(rebuilt)
     and rebuilt.deliveries == log.deliveries
+    and every truck: Text {
+      rebuilt.has_closed_latest(truck) == log.has_closed_latest(truck) and every start: Litres {
+        rebuilt.closed_under(truck, start) == log.closed_under(truck, start)
+      }
+    }
 }
 
 fn checked(
@@ -122,4 +135,71 @@ pub proof fn one_delivery_never_clears_two_flights(
       }
     }
   }
+}
+
+type Outcome = result(Clearance) | error(CheckError)
+
+fn outcome(
+  log: FuelLog,
+  flight: Str,
+  gauges: Gauges,
+  tolerance: Tolerance,
+  required: Mass,
+  burned: Mass,
+) -> Outcome {
+  :result(log.check_flight(flight, gauges, tolerance, required, burned) catch e {
+    return :error(e)
+  })
+}
+
+proof fn another_flight_keeps_its_deliveries(deliveries: [Delivery], closed: Str, other: Str) {
+  spec rest = deliveries.filter(it => it.flight != closed)
+
+  claim if closed != other {
+    identical(rest.filter(it => it.flight == other), deliveries.filter(it => it.flight == other))
+  }
+
+  if deliveries.size > 0 {
+    another_flight_keeps_its_deliveries(deliveries[..deliveries.size - 1], closed, other)
+  }
+}
+
+// That covers the other flight's decision, reasons, figures and errors.
+pub fn closing_never_changes_another_flights_result(
+  edit log: FuelLog,
+  closed: Str,
+  other: Str,
+  gauges: Gauges,
+  tolerance: Tolerance,
+  required: Mass,
+  burned: Mass,
+) -> Bool {
+  claim if closed != other { result }
+
+  before = outcome(log, other, gauges, tolerance, required, burned)
+  proof another_flight_keeps_its_deliveries(log.deliveries, closed, other)
+  _ = log.close_flight(closed) catch _ {}
+  outcome(log, other, gauges, tolerance, required, burned) == before
+}
+
+// Whatever the meter says next, and even if the next flight has the same name.
+pub fn archived_fuel_never_counts_again(
+  edit log: FuelLog,
+  closed: Str,
+  next: Str,
+  truck: Str,
+  direction: Direction,
+  expansion: Expansion,
+) -> ProofOnly<Bool> {
+  claim result
+
+  archive = log.close_flight(closed) catch _ { return proof_only(true) }
+  log.record(next, truck, direction, expansion) catch _ {}
+  proof_only(
+    every archived in archive {
+      every listed in log.deliveries {
+        not listed.is_known_by(archived.truck, archived.uplift.reading)
+      }
+    }
+  )
 }

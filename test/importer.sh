@@ -56,4 +56,6 @@ expect_refused '_ = FuelLog { ..FuelLog.new(), deliveries: [] }'
 expect_refused 'var log = FuelLog.new(); log.deliveries.clear()'
 expect_refused 'var log = FuelLog.new(); log.deliveries[0].flight = "XY2"'
 expect_refused 'var log = FuelLog.new(); log.by_id.clear()'
+expect_refused 'var log = FuelLog.new(); log.closed.clear()'
 expect_refused 'var saved = FuelLog.new().stand_in(); saved.deliveries.clear()'
+expect_refused 'var saved = FuelLog.new().stand_in(); saved.closed.clear()'
