@@ -1,6 +1,6 @@
 # fuel_uplift
 
-A Stet package that checks the fuel a truck pumped into an aircraft. It reads the truck's meter, corrects the density to the fuel's temperature, converts litres to kilograms, and compares the result with the change on the aircraft's gauges. If they differ by more than the tolerance, it raises a discrepancy with the figures. It also keeps a log of many flights' deliveries, and checks a flight's whole fuelling against its flight plan.
+A Stet package that checks the fuel a truck pumped into an aircraft. It reads the truck's meter, corrects the density to the fuel's temperature, converts litres to kilograms, and compares the result with the change on the aircraft's gauges. If they differ by more than the tolerance, it raises a discrepancy with the figures. It also keeps a log of many flights' deliveries, checks a flight's whole fuelling against its flight plan, and closes the flight once it has left.
 
 Add it to your project. It needs no grants.
 
@@ -147,7 +147,7 @@ XY2: that delivery is already recorded for flight XY1
 
 **`log.record(flight, truck, direction, expansion)`** reads the truck's meter once. The expansion is jet fuel's if you leave it out. It fails with a `MeterError` as `read_uplift` does, or else with a `RecordError`, and a failure leaves the log as it was. A delivery of no litres fails with `:no_litres`.
 
-A delivery is known by its truck and its totalizer's before reading. If the log already has it for this flight, and it's that truck's latest in the log, the new reading, direction and expansion take the old ones' place. So asking twice is harmless, and a delivery that was resumed counts once. Otherwise it fails with `:already_recorded(flight)`, which names the flight that has it.
+A delivery is known by its truck and its totalizer's before reading. If the log already lists it for this flight, and has taken no later one from that truck, the new reading, direction and expansion take the old ones' place. So asking twice is harmless, and a delivery that was resumed counts once. Otherwise it fails with `:already_recorded(flight)`, which names the flight that has it, even if that flight has been closed.
 
 **`log.check_flight(flight, gauges, tolerance, required, burned)`** reads no meter, and changes nothing. `required` is the fuel that the flight plan requires on board. `burned` is any that was burned between the two gauge readings, as by the APU, and is 0 if you leave it out.
 
@@ -161,12 +161,66 @@ The metered total is the deliveries in, less the deliveries out. The expected up
 
 Each `mass` is how far the gauges are from the required fuel. The figures include the flight's deliveries, in the order first recorded. The check fails with `:no_delivery` if the flight has none, and with `:too_heavy` if its total in, total out or expected uplift is over 10^15 kg.
 
-**Saving.** Only the package can make or change a log, though you can read `log.deliveries`. You can save it as JSON or bytes, and once it's read back it acts as it did. It's refused if it holds a delivery twice, one of no litres, or an uplift that would be refused alone. Recording and checking don't search the log, so they stay quick with 100,000 deliveries.
+**Saving.** Only the package can make or change a log, though you can read `log.deliveries`. You can save it as JSON or bytes, and once it's read back it acts as it did. It's refused if it holds a delivery twice (or both listed and closed), one of no litres, or an uplift that would be refused alone. Recording and checking don't search the log, so they stay quick with 100,000 deliveries.
 
 A log has these limits:
-- **It knows nothing of other logs or copies.** Two logs, or a log and an earlier save of it, can each count one delivery for a different flight. So keep one log, and save it after each recording. Tasks can't edit it at once, so have one task own it.
-- **It takes a totalizer that comes round to exactly an earlier start for the same delivery.** The new delivery is then refused, or replaces the earlier one if that's the same flight's and the truck's latest in the log.
-- It compares names exactly, and never forgets a delivery. If a flight number is used every day, put the date in its name.
+- **It knows nothing of other logs or copies.** Two logs, or a log and an earlier save of it, can each count one delivery for a different flight. So keep one log, and save it after each recording and closing. Tasks can't edit it at once, so have one task own it.
+- **It takes a totalizer that comes round to exactly an earlier start for the same delivery.** The new delivery is then refused, even if the earlier one's flight has been closed. Or it replaces the earlier one, if that's still listed for the same flight and is the truck's latest.
+- **Readings that overlap but start differently are two deliveries.** If one truck reads 0 to 10,500 L and then 10,000 to 11,000 L, those 500 L count in both.
+- **No call corrects a mistyped flight name.** The delivery stays with that name, and is refused for the right one, even after the mistyped flight is closed.
+- It compares names exactly. If a flight number is used every day, close each day's flight before you record the next one's fuel, or put the date in its name.
+
+## Closing a flight
+Close a flight once it has left. That hands back its deliveries for your archive, and frees its name.
+
+```stet
+// src/closing/main.stet
+import ramp/fuel_uplift { FuelLog, Meter, Reading, Totalizer }
+
+// A real link would ask the truck.
+type Link { totalizer: Totalizer }
+
+Link is Meter {
+  fn read(self, _truck: Str) -> Meter.read {
+    :ok(Reading { totalizer: @totalizer, density: 800, temperature: 15 })
+  }
+}
+
+fn main() {
+  var log = FuelLog.new()
+  with Meter = Link { totalizer: Totalizer { before: 0, after: 10_000, range: 1_000_000 } } {
+    log.record("XY1", "T1", :into_aircraft)
+
+    // XY1 has left. Store these before you save the log, which no longer has their figures.
+    for delivery in log.close_flight("XY1") { Console.print("archived {delivery}") }
+
+    // The meter still shows that delivery, but it can't count again.
+    log.record("XY1", "T1", :into_aircraft) catch e { Console.print("refused: {e}") }
+  }
+
+  // Tomorrow's XY1 has only its own fuel.
+  with Meter = Link { totalizer: Totalizer { before: 10_000, after: 18_000, range: 1_000_000 } } {
+    log.record("XY1", "T1", :into_aircraft)
+    for delivery in log.deliveries { Console.print("listed {delivery}") }
+  }
+}
+```
+
+That prints:
+
+```text
+archived T1 in: 8000.000 kg (10000.000 L at 800.000 kg/m³)
+refused: that delivery is already recorded for flight XY1
+listed T1 in: 6400.000 kg (8000.000 L at 800.000 kg/m³)
+```
+
+**`log.close_flight(flight)`** takes the flight's deliveries out of `log.deliveries`, and returns them in the order first recorded. You can save them as JSON or bytes. It reads no meter, and doesn't ask whether the flight was cleared. If the flight has no delivery, as when it's closed twice, it fails with `:no_delivery` and leaves the log as it was.
+
+**A closed delivery never counts again.** The log keeps its truck, its before reading and its flight's name for good, and whether it's the truck's latest. So a saved log still grows, but slowly: 100,000 deliveries from 20 trucks come to 27 MB of JSON, and to 2 MB once they're closed.
+
+Each closing goes through the whole log, which takes about 30 ms with 100,000 deliveries listed. So allow ten minutes or so to close a backlog of 50,000 flights.
+
+**Upgrading.** Logs that were saved before closing was added still read back. If your program has run `stet accept`, `stet check` asks you to vouch for that with `:same`, for `FuelLog` and for your own types that hold one. Don't go back to an earlier version once you've closed a flight. It reads the JSON but drops the closed deliveries, so they could count again, and it refuses the bytes.
 
 ## Testing with the stand-in meter
 A test that says `with fuel_uplift` gets a stand-in meter with no trucks.
@@ -210,16 +264,19 @@ Inside `simulate`, the stand-in also answers `:unreachable` by itself.
 - `record` reads the named truck's meter once. It adds or replaces that one delivery, or gives the error, exactly as described above, and leaves the other deliveries alone. A failure changes nothing.
 - A flight's check counts all of that flight's deliveries and no others, and its figures, its tolerance and its errors are as described above.
 - A flight is cleared exactly when it has no discrepancy, and is neither short nor over. A held one has every reason that applies, and how far short or over it is. Whatever the tolerance, none is cleared with its gauges below the required fuel.
-- A saved list of deliveries becomes a log exactly when it holds none twice, and the log has those deliveries in that order. Writing and reading the JSON or bytes is only tested.
+- Closing hands back all of a flight's deliveries and no others, in their order, and the log lists just the others, in theirs. It fails exactly when the flight has no delivery, and then changes nothing.
+- Closing one flight never changes another flight's result: its decision, its reasons, its figures or its error.
+- A log never forgets a closed delivery, and never lists one again, for a flight of any name. Closing doesn't let a truck's earlier delivery be replaced.
+- What's saved becomes a log exactly when it lists no delivery twice, and none that's closed. The log then has those deliveries in that order, and the same closed ones. Writing and reading the JSON or bytes is only tested.
 - No answer from the link makes the package panic.
 
 The proofs stop at what the package is given:
 - They don't cover your link, or show that its reading is the truck's own. `reading.uplift()` takes any possible reading, and `compare` can't tell which truck or delivery an uplift was for.
-- They don't show that every delivery was recorded, or that the flight, the direction and the fuel burned that you give are true. A saved log that was edited is accepted if it keeps the rules, as when a delivery is removed or given to another flight.
+- They don't show that every delivery was recorded, or that the flight, the direction and the fuel burned that you give are true. A saved log that was edited is accepted if it keeps the rules, as when a listed or closed delivery is removed or given to another flight.
 - They cover the results that the package returns. `Verdict`, `Clearance` and their figures are plain data, so nothing vouches for one that you build or edit.
 - A wrong density or temperature that's inside the limits is accepted, as one in °F can be.
 - Nothing checks how well the straight line, or the expansion that you pass, fits your fuel.
 
 These are checked at run time: a saved `Uplift`'s reading and figures as it's read back, alone or in a log, that each saved delivery has some litres, and the range of each `Mass`, `Percent` or `Expansion` that your code makes.
 
-These are only tested: the ten-second limit, that the largest mass is 10^15 kg, the default expansion, reads that overlap or are canceled, converting outside input, that a saved uplift or log reads back the same, a large log's speed, the wording of messages and printed results, the stand-in meter, the demo and the three example files above.
+These are only tested: the ten-second limit, that the largest mass is 10^15 kg, the default expansion, reads that overlap or are canceled, converting outside input, that a saved uplift or log reads back the same, that closing makes a saved log smaller, a large log's speed, the wording of messages and printed results, the stand-in meter, the demo and the four example files above.
