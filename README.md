@@ -250,6 +250,7 @@ test "a flight is held until its meter can be read" with fuel_uplift {
 Inside `simulate`, the stand-in also answers `:unreachable` by itself.
 
 ## What's proved
+For one uplift:
 - The tolerance is the larger of the fixed minimum and the percentage of the change on the gauges, rounded down to a gram. That rounding never changes a verdict.
 - A discrepancy is raised exactly when the difference, either way, exceeds the tolerance. Every verdict holds the figures that were compared.
 - The volume is the after reading minus the before reading, modulo the totalizer's range. So any delivery smaller than the range is read exactly, through a rollover too.
@@ -260,19 +261,24 @@ Inside `simulate`, the stand-in also answers `:unreachable` by itself.
 - If the gauges didn't rise, an uplift of more than two litres for each kilogram of the fixed minimum never passes, with any expansion up to 1.5.
 - Every `Uplift` holds a possible reading, and the volume, density and mass that it comes to. So `compare` never passes or flags any other figures.
 - When there's no verdict, the `MeterError` is the one for the link's answer. It holds the meter's own fault code, or the reading that was refused. A bad totalizer is reported ahead of bad fuel, and bad fuel ahead of too great a mass.
-- No log holds two deliveries with the same truck and before reading, so no delivery is counted twice for one flight, or in two flights' checks of that log.
+
+For a log and its flights:
+- No log holds two deliveries with the same truck name and before reading, so none counts twice, for one flight or for two.
 - `record` reads the named truck's meter once. It adds or replaces that one delivery, or gives the error, exactly as described above, and leaves the other deliveries alone. A failure changes nothing.
 - A flight's check counts all of that flight's deliveries and no others, and its figures, its tolerance and its errors are as described above.
 - A flight is cleared exactly when it has no discrepancy, and is neither short nor over. A held one has every reason that applies, and how far short or over it is. Whatever the tolerance, none is cleared with its gauges below the required fuel.
 - Closing hands back all of a flight's deliveries and no others, in their order, and the log lists just the others, in theirs. It fails exactly when the flight has no delivery, and then changes nothing.
 - Closing one flight never changes another flight's result: its decision, its reasons, its figures or its error.
-- A log never forgets a closed delivery, and never lists one again, for a flight of any name. Closing doesn't let a truck's earlier delivery be replaced.
-- What's saved becomes a log exactly when it lists no delivery twice, and none that's closed. The log then has those deliveries in that order, and the same closed ones. Writing and reading the JSON or bytes is only tested.
-- No answer from the link makes the package panic.
+- Recording and closing never make a log forget a closed delivery, or list it again for a flight of any name. Closing doesn't let a truck's earlier delivery be replaced.
+- A saved log whose deliveries are each valid is accepted exactly when it lists none twice, and none that's closed. It then has the same deliveries in the same order, and the same closed ones. Writing and reading the JSON or bytes is only tested.
+
+It's also proved that no answer from the link makes the package panic.
 
 The proofs stop at what the package is given:
 - They don't cover your link, or show that its reading is the truck's own. `reading.uplift()` takes any possible reading, and `compare` can't tell which truck or delivery an uplift was for.
-- They don't show that every delivery was recorded, or that the flight, the direction and the fuel burned that you give are true. A saved log that was edited is accepted if it keeps the rules, as when a listed or closed delivery is removed or given to another flight.
+- They don't show that every delivery was recorded, or that the flight, the direction and the fuel burned that you give are true.
+- They know a delivery only by its truck's name and its before reading, in one log. So the same fuel can still count twice: in two logs, under two names for one truck, or in readings that overlap. And a new delivery that starts exactly where an old one did is taken for the old one.
+- A saved log that was edited or damaged is accepted if it keeps the rules, as when a delivery is missing or has another flight's name. A closed delivery that's missing from it can count again.
 - They cover the results that the package returns. `Verdict`, `Clearance` and their figures are plain data, so nothing vouches for one that you build or edit.
 - A wrong density or temperature that's inside the limits is accepted, as one in °F can be.
 - Nothing checks how well the straight line, or the expansion that you pass, fits your fuel.
