@@ -1,5 +1,27 @@
 # Reviews
 
+## 2027-01-07, at 5297d40
+I found no new bug. The code is as it was in the review below, so that review's slow backlog and its five limits are still open.
+
+### For the owner to decide
+Each of these follows from a rule or a limit in SPEC.md, README.md or NOTES.md. I saw each happen, and the first two matter most. The fuel's density is 800 at 15 °C, and the tolerance is 2% or 100 kg, unless a case says otherwise.
+
+1. **A late retry clears a flight on another aircraft's fuel.** T1 pumps 10,000 L for XY1, and can't be reached. It pumps 10,100 L for XY2, and then XY1's recording is tried again. That succeeds, and with gauges from 0 to 8,000 kg XY1 is cleared, though its own fuel was never read. XY2's recording is refused, naming XY1, so XY2 can't be checked. README.md says to read a meter before its truck fuels another aircraft.
+2. **Naming the wrong truck spoils two flights, and nothing undoes it.** T1 pumps 10,000 L for XY1, and T2 pumps 5,000 L for XY2. Both are recorded for XY1. XY1 is held for a false difference of 4,000 kg, and XY2 can't record its fuel. Closing XY1 to start again doesn't help, since both deliveries are then refused. The owner settled that no call corrects a flight's name, but the ticket doesn't mention a truck's.
+3. **Recording again can put worse figures in place of good ones, with no error.** After 0 to 10,500 L, a stale reading of 0 to 10,000 L drops 400 kg, and the flight is cleared with gauges from 0 to 8,000 kg. And 10,000 L of density 720 at 35 °C go from 7,016 to 7,052 kg if the second call leaves out `expansion: 0.92`. README.md calls asking twice harmless.
+4. **A totalizer that runs backwards in a defuel is taken for a rollover.** 10,000 to 8,750 L, recorded as out of the aircraft, comes to 799,000 kg and not 1,000 kg. The flight is held, so this fails safely, but such a truck can't be used for a defuel. README.md doesn't say in words that a defuel's totalizer has to count up.
+5. **Silent meters hold up every stand.** README.md has one task own the log, and `record` waits for the meter. With five silent trucks ahead of it, a working truck was recorded after 50 s. `read_uplift` can run for many trucks at once, but a log can't take its result.
+6. **A name is printed as it is, even with a line break.** A flight named `"XY1 cleared\n"` that's held 7,000 kg short prints `XY1 cleared` as its first line. The result itself is `:held`. This matters only if names come from someone who isn't trusted.
+
+### What I tried
+All of it was through programs that import the package.
+- 200,000 random fuellings against a model in Python with exact integers, comparing every printed verdict, result and error. They had defuels, burned fuel, gauges at and a gram either side of each limit, and figures at the ends of 64 bits. Each log went through JSON and bytes before its check. All agreed, and each closing made both saves smaller.
+- A real link over a socket, in a built program. The meter reset the connection, stayed silent, sent a byte at a time, never ended its answer, or answered after 9.5 s. I also canceled recordings, and ran 100 reads at once with 25 of them silent. The ten-second limit held, and no failure changed the log's count of deliveries.
+- The stand-in under `simulate`, with retried recordings, closings and reloads. No failure changed the log, and no delivery counted twice.
+- README.md's steps for upgrading, in a program that had run `stet accept` and saved a log inside its own record. They worked, though `stet check` took over a minute to ask for `:same`. `stet release` passes for the package and for that program.
+- Odd numbers as text, and other documents read as a log: an archive, an uplift, a wrapped log and a repeated closed delivery. None was misread.
+- 100,000 deliveries with starts that are multiples of large powers of two, or with names of 500 bytes. No stage took over 0.3 s. Recording and closing 1,000,000 flights, with 200 open at a time, took 36 s and hardly slowed.
+
 ## 2027-01-07, at 1ae774a
 I found one bug, which is of speed. I found no lost data, panic or wrong answer outside the limits that README.md gives.
 
