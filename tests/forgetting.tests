@@ -1,0 +1,125 @@
+// These run a log for long enough that its trucks' totalizers come round.
+import bytes
+import codec
+import fuel_uplift { FuelLog, Gauges, Litres, Meter }
+import json
+import ./fuelling { deliver, summary, usual }
+
+with fuel_uplift
+
+test "a truck goes on fuelling as its totalizer comes round" {
+  var log = FuelLog.new()
+  Meter.add_truck("T1")
+  for n in 1..=250 {
+    flight = "XY{n}"
+    Meter.pump("T1", 10_000)
+    log.record(flight, "T1", :into_aircraft)
+    expect log.check_flight(flight, Gauges { before: 0, after: 8_000 }, usual, 8_000) is :cleared(_)
+    expect summary(log.close_flight(flight)) == ["{flight} T1 in 8000.000"]
+  }
+
+  saved = json.encode(log)
+  for n in 1..=250 { expect saved.contains("\"XY{n}\"") == (n >= 246) }
+}
+
+// Records deliveries of 1,000 L, each from where the last one ended.
+fn deliver_thousands(edit log: FuelLog, flight: Str, truck: Str, from: Int, count: Int) {
+  for n in 0..count {
+    before = Litres(from + 1_000 * n)
+    deliver(edit log, flight, truck, before, before + 1_000)
+  }
+}
+
+type Saving = not_saved | as_json | as_bytes
+
+fn read_back(edit log: FuelLog, saving: Saving) {
+  match saving {
+    :not_saved => {}
+    :as_json => log = json.decode<FuelLog>(json.encode(log))
+    :as_bytes => log = bytes.try_decode<FuelLog>(bytes.encode(log)) else panic("it was saved")
+  }
+}
+
+test "only the truck's own new deliveries count towards forgetting, however the log is saved" {
+  saving = each(Saving.all)
+  var log = FuelLog.new()
+  deliver(edit log, "XY1", "T1", 0, 10_000)
+  read_back(edit log, saving)
+  _ = log.close_flight("XY1")
+  read_back(edit log, saving)
+
+  for from in [10_000, 11_000, 12_000, 13_000, 13_000] {
+    deliver_thousands(edit log, "XY2", "T1", from, count: 1)
+    read_back(edit log, saving)
+  }
+
+  Meter.fail_next("T1", :unreachable)
+  expect log.record("XY2", "T1", :into_aircraft) fails :unreachable
+  read_back(edit log, saving)
+  for n in 0..5 {
+    deliver_thousands(edit log, "XY2", "T2", from: 1_000 * n, count: 1)
+    read_back(edit log, saving)
+  }
+
+  for _ in 0..6 {
+    expect deliver(edit log, "XY3", "T1", 0, 10_000) fails :already_recorded("XY1")
+    read_back(edit log, saving)
+  }
+
+  deliver(edit log, "XY2", "T1", 14_000, 15_000)
+  read_back(edit log, saving)
+  deliver(edit log, "XY3", "T1", 0, 10_000)
+  read_back(edit log, saving)
+  expect summary(log.deliveries.filter(it => it.flight == "XY3")) == ["XY3 T1 in 8000.000"]
+  expect deliver(edit log, "XY4", "T1", 0, 10_000) fails :already_recorded("XY3")
+}
+
+test "a listed delivery is never forgotten, and its count starts when it's closed" {
+  var log = FuelLog.new()
+  deliver(edit log, "XY1", "T1", 0, 10_000)
+  deliver_thousands(edit log, "XY2", "T1", from: 10_000, count: 5)
+  expect deliver(edit log, "XY3", "T1", 0, 10_000) fails :already_recorded("XY1")
+
+  _ = log.close_flight("XY1")
+  for n in 0..5 {
+    expect deliver(edit log, "XY3", "T1", 0, 10_000) fails :already_recorded("XY1")
+    deliver_thousands(edit log, "XY2", "T1", from: 15_000 + 1_000 * n, count: 1)
+  }
+
+  deliver(edit log, "XY3", "T1", 0, 10_000)
+}
+
+test "a saved log holds nothing of a delivery that was forgotten" {
+  var log = FuelLog.new(), never_had_it = FuelLog.new()
+  deliver(edit log, "XY1", "T1", 0, 10_000)
+  _ = log.close_flight("XY1")
+  deliver_thousands(edit log, "XY2", "T1", from: 10_000, count: 5)
+  deliver_thousands(edit never_had_it, "XY2", "T1", from: 10_000, count: 5)
+
+  expect json.encode(log) == json.encode(never_had_it)
+  expect bytes.encode(log) == bytes.encode(never_had_it)
+}
+
+// The last version that kept closed deliveries for good wrote these, after closing XY1 and XY2.
+const two_closed_json = `{"deliveries":[],"closed":{"T1":{`
+  + `"flight_by_start":[[0.000,"XY1"],[10000.000,"XY2"]],"has_latest":true}}}`
+
+const two_closed_bytes = "82fa872bbb6062425431824956fb68016400435859311a80969843585932"
+
+test "the counts start at zero in a log that was saved without them" {
+  restored = if each(true, false) {
+    json.try_decode<FuelLog>(two_closed_json)
+  } else {
+    bytes.try_decode<FuelLog>(codec.from_hex(two_closed_bytes) else panic("that's hex"))
+  }
+
+  var log = restored else panic("a log that was saved reads back")
+  deliver_thousands(edit log, "XY3", "T1", from: 20_000, count: 4)
+  expect deliver(edit log, "XY9", "T1", 0, 10_000) fails :already_recorded("XY1")
+  expect deliver(edit log, "XY9", "T1", 10_000, 20_000) fails :already_recorded("XY2")
+
+  deliver(edit log, "XY3", "T1", 24_000, 25_000)
+  deliver(edit log, "XY9", "T1", 0, 10_000)
+  deliver(edit log, "XY9", "T1", 10_000, 20_000)
+  expect summary(log.deliveries[5..]) == ["XY9 T1 in 8000.000", "XY9 T1 in 8000.000"]
+}
