@@ -1,7 +1,7 @@
 // These run a log for long enough that its trucks' totalizers come round.
 import bytes
 import codec
-import fuel_uplift { FuelLog, Gauges, Litres, Meter }
+import fuel_uplift { FuelLog, Gauges, Litres, Meter, Volume }
 import json
 import ./fuelling { deliver, summary, usual }
 
@@ -20,6 +20,22 @@ test "a truck goes on fuelling as its totalizer comes round" {
 
   saved = json.encode(log)
   for n in 1..=250 { expect saved.contains("\"XY{n}\"") == (n >= 246) }
+}
+
+// Six of these never come to a whole turn of the totalizer below.
+type Hundreds = Int where 1 <= it <= 3
+
+test "real fuel is never refused, however old the log is" (pattern: List<(Bool, Hundreds)>) {
+  var log = FuelLog.new()
+  for truck in ["T1", "T2"] { Meter.add_truck(truck, range: 2_000) }
+  for _ in 0..20 {
+    for (is_first, hundreds) in pattern {
+      truck = if is_first { "T1" } else { "T2" }
+      Meter.pump(truck, Volume(Litres(100 * hundreds)))
+      log.record("XY1", truck, :into_aircraft)
+      expect log.close_flight("XY1").map(it => it.uplift.mass.units) == [80_000 * hundreds]
+    }
+  }
 }
 
 // Records deliveries of 1,000 L, each from where the last one ended.

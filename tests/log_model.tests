@@ -6,7 +6,7 @@ import fuel_uplift {
   Delivery, Direction, FuelLog, Gauges, HoldReason, Kilograms, Litres, Mass, Meter, Percent,
   Percentage, RecordError, Tolerance, Volume,
 }
-import json
+import json { Json }
 
 with fuel_uplift
 
@@ -15,6 +15,7 @@ type Flight = xy1 | xy2
 type Truck = t1 | t2
 type Start = Int where 0 <= it <= 2
 type Thousands = Int where 0 <= it <= 3
+type RunLength = Int where 1 <= it <= 5
 
 data Entry {
   flight: Flight,
@@ -24,15 +25,26 @@ data Entry {
   direction: Direction,
 }
 
-// The model never drops a delivery, and only marks it when its flight is closed.
-data Row { entry: Entry, is_closed: Bool = false }
+// The first start is near the range, so that its deliveries wrap.
+fn Entry.before(self) -> Int { (999_000 + 5_000 * @start) % 1_000_000 }
 
-type Step = record(Entry) | lose_link(Entry) | close(Flight) | save_as_json | save_as_bytes
+// The model never drops a delivery. When its flight is closed, it notes how many rows there are.
+data Row { entry: Entry, before: Int, closed_at: Size? = none }
+
+fn Row.is_forgotten(self, model: [Row]) -> Bool {
+  @closed_at is some(at) and model[at..].count(it => it.entry.truck == @entry.truck) >= 5
+}
+
+type Step =
+  | record(Entry)
+  | record_unseen(Entry, RunLength)  // These start where no other delivery has.
+  | lose_link(Entry)
+  | close(Flight)
+  | save_as_json
+  | save_as_bytes
 
 // Returns the log's answer, in the words that `model_record` uses.
-fn real_record(edit log: FuelLog, entry: Entry) -> Text {
-  // The first start is near the range, so that its deliveries wrap.
-  before = (999_000 + 5_000 * entry.start) % 1_000_000
+fn real_record(edit log: FuelLog, entry: Entry, before: Int) -> Text {
   set_meter(
     entry.truck.name,
     Litres(before),
@@ -50,26 +62,29 @@ fn real_record(edit log: FuelLog, entry: Entry) -> Text {
   "recorded"
 }
 
-fn model_record(edit model: List<Row>, entry: Entry) -> Text {
+fn model_record(edit model: List<Row>, entry: Entry, before: Int) -> Text {
   if entry.thousands == 0 { return "no litres" }
 
-  known = model.find_where(it => it.entry.truck == entry.truck and it.entry.start == entry.start)
+  known = model.find_where(it => {
+    it.entry.truck == entry.truck and it.before == before and not it.is_forgotten(model)
+  })
+
   if known is some(at) {
     is_latest = not model[at + 1..].any(it => it.entry.truck == entry.truck)
-    if model[at].is_closed or model[at].entry.flight != entry.flight or not is_latest {
+    if model[at].closed_at is not none or model[at].entry.flight != entry.flight or not is_latest {
       return "held by {model[at].entry.flight.name}"
     }
 
     model[at].entry = entry
   } else {
-    model.push(Row { entry })
+    model.push(Row { entry, before })
   }
 
   "recorded"
 }
 
 fn open_entries(model: [Row]) -> List<Entry> {
-  model.filter(it => not it.is_closed).map(it => it.entry)
+  model.filter(it => it.closed_at is none).map(it => it.entry)
 }
 
 fn Entry.grams(self) -> Int { 800_000 * @thousands }
@@ -90,9 +105,29 @@ fn expect_same_closing(edit log: FuelLog, edit model: List<Row>, flight: Flight)
   expect_same_list(log.close_flight(flight.name), own)
   expect json.encode(log).size < json.encode(earlier).size
   expect bytes.encode(log).size < bytes.encode(earlier).size
+  now = model.size
   for edit row in model {
-    if row.entry.flight == flight { row.is_closed = true }
+    if row.entry.flight == flight and row.closed_at is none { row.closed_at = now }
   }
+}
+
+// This is the part of a saved log that names the closed deliveries.
+data SavedClosed { flight_by_start: Map<Litres, Text> }
+data Saved is Json { closed: Map<Text, SavedClosed> }
+
+fn expect_same_closed(log: FuelLog, model: [Row]) {
+  var saved = Set<Text>()
+  for truck, closed in json.decode<Saved>(json.encode(log)).closed {
+    for start, flight in closed.flight_by_start { saved.add("{flight} {truck} {start}") }
+  }
+
+  kept = model.filter(it => it.closed_at is not none and not it.is_forgotten(model))
+  expect saved
+    == Set.of(kept.map(it => "{it.entry.flight.name} {it.entry.truck.name} {Litres(it.before)}"))
+}
+
+fn expect_same_recording(edit log: FuelLog, edit model: List<Row>, entry: Entry, before: Int) {
+  expect real_record(edit log, entry, before) == model_record(edit model, entry, before)
 }
 
 fn expect_same_deliveries(log: FuelLog, model: [Row], flight: Flight) {
@@ -114,10 +149,13 @@ test "a log agrees with a plain list, however often it's saved" (steps: List<Ste
   var log = FuelLog.new(), model = List<Row>()
   for step in steps {
     match step {
-      :record(entry) => expect real_record(edit log, entry) == model_record(edit model, entry)
+      :record(entry) => expect_same_recording(edit log, edit model, entry, entry.before())
+      :record_unseen(entry, count) => for _ in 0..count {
+        expect_same_recording(edit log, edit model, entry, before: 20_000 + model.size)
+      }
       :lose_link(entry) => {
         Meter.fail_next(entry.truck.name, :unreachable)
-        expect real_record(edit log, entry) == "the meter can't be reached"
+        expect real_record(edit log, entry, entry.before()) == "the meter can't be reached"
       }
       :close(flight) => expect_same_closing(edit log, edit model, flight)
       :save_as_json => log = json.decode<FuelLog>(json.encode(log))
@@ -126,6 +164,7 @@ test "a log agrees with a plain list, however often it's saved" (steps: List<Ste
     }
 
     expect_same_list(log.deliveries, open_entries(model))
+    expect_same_closed(log, model)
     for flight in Flight.all { expect_same_deliveries(log, model, flight) }
   }
 }
