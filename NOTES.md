@@ -1,7 +1,7 @@
 # Notes
 
 ## Open questions about the spec
-- **May a log ever forget a closed delivery?** Closing takes a delivery out of the log, but its truck's meter can still show it, and rule 9 says that it never counts for a second flight. So the log keeps its truck, its before reading and its flight's name for good. A saved log therefore still grows, though far more slowly, and a totalizer that comes round to exactly a closed delivery's start is refused.
+None.
 
 ## Rules that must always hold
 1. A discrepancy is raised exactly when the meter and the gauges differ by more than the tolerance, whichever is higher, and it carries the figures that were compared. A flight's check compares its deliveries in, less its deliveries out, with the change on the gauges plus the fuel burned.
@@ -12,7 +12,7 @@
 6. An uplift is never passed, or flagged, unless that truck's meter gave a whole and possible reading. The figures that are compared are what that reading comes to. With `reading.uplift()` and `compare`, the caller vouches for whose reading it is.
 7. No uplift is passed or flagged, by any route, unless the meter's density is from 600 to 1,000 kg/m³ and its temperature is from -60 to 70 °C. That covers a saved uplift too. The limits refuse no reading that's inside them, whatever its corrected density.
 8. The package needs no grants.
-9. A log never counts a delivery twice, for one flight or for two. A delivery is known by its truck and its totalizer's before reading. That covers a saved log too, and a delivery whose flight has been closed.
+9. A log never counts a delivery twice, for one flight or for two, unless it has recorded five new deliveries from that truck since the flight was closed. A delivery is known by its truck and its totalizer's before reading. That covers a saved log too.
 10. A flight is cleared exactly when it has no discrepancy, and is neither short nor over. It's short if the gauges end below the required fuel, by even a gram, and over if they end above it by more than the tolerance.
 11. Only the package can make or change a log. A recording or a closing that fails leaves it as it was. A check and a closing read no meter, and a check changes nothing.
 12. Closing a flight hands back all of its deliveries, and no others, in the order first recorded.
@@ -24,8 +24,9 @@
 - An expansion has no limit. With 79.92, 10,000 L of density 800 at 25 °C come to 8 kg.
 - Recording reports a meter's error ahead of no litres, and no litres ahead of a delivery that the log already has. A delivery of some litres is recorded even if it weighs less than half a gram.
 - A delivery that's recorded again takes the new reading even if that has fewer litres, and the default expansion if none is given.
-- A closed delivery is refused as already recorded, with its flight's name, even for a later flight of that name, and even if it was resumed.
+- Until it's forgotten, a closed delivery is refused as already recorded, with its flight's name, even for a later flight of that name, and even if it was resumed.
 - A closed delivery still counts as its truck's latest, so closing never lets an earlier one be replaced.
+- A new delivery counts towards forgetting whatever its flight or direction, and even if it's a forgotten one that the link repeats.
 - Any text is a name for a flight or a truck, even an empty one.
 - How far a flight is over is measured from the required fuel, and not from the end of the tolerance.
 - A flight with no delivery is reported ahead of too great a mass.

@@ -147,7 +147,7 @@ XY2: that delivery is already recorded for flight XY1
 
 **`log.record(flight, truck, direction, expansion)`** reads the truck's meter once. The expansion is jet fuel's if you leave it out. It fails with a `MeterError` as `read_uplift` does, or else with a `RecordError`, and a failure leaves the log as it was. A delivery of no litres fails with `:no_litres`.
 
-A delivery is known by its truck and its totalizer's before reading. If the log already lists it for this flight, and has taken no later one from that truck, the new reading, direction and expansion take the old ones' place. So asking twice is harmless, and a delivery that was resumed counts once. Otherwise it fails with `:already_recorded(flight)`, which names the flight that has it, even if that flight has been closed.
+A delivery is known by its truck and its totalizer's before reading. If the log already lists it for this flight, and has taken no later one from that truck, the new reading, direction and expansion take the old ones' place. So asking twice is harmless, and a delivery that was resumed counts once. Otherwise it fails with `:already_recorded(flight)`, which names the flight that has it, even if that flight has been closed, until the log [forgets it](#closing-a-flight).
 
 **`log.check_flight(flight, gauges, tolerance, required, burned)`** reads no meter, and changes nothing. `required` is the fuel that the flight plan requires on board. `burned` is any that was burned between the two gauge readings, as by the APU, and is 0 if you leave it out.
 
@@ -161,13 +161,13 @@ The metered total is the deliveries in, less the deliveries out. The expected up
 
 Each `mass` is how far the gauges are from the required fuel. The figures include the flight's deliveries, in the order first recorded. The check fails with `:no_delivery` if the flight has none, and with `:too_heavy` if its total in, total out or expected uplift is over 10^15 kg.
 
-**Saving.** Only the package can make or change a log, though you can read `log.deliveries`. You can save it as JSON or bytes, and once it's read back it acts as it did. It's refused if it holds a delivery twice (or both listed and closed), one of no litres, or an uplift that would be refused alone. Recording and checking don't search the log, so they stay quick with 100,000 deliveries.
+**Saving.** Only the package can make or change a log, though you can read `log.deliveries`. You can save it as JSON or bytes, and once it's read back it acts as it did. It's refused if it holds a delivery twice (or both listed and closed), one of no litres, a closed one's count that isn't from 0 to 4, or an uplift that would be refused alone. Recording and checking don't search the log, so they stay quick with 100,000 deliveries.
 
 A log has these limits:
 - **It knows nothing of other logs or copies.** Two logs, or a log and an earlier save of it, can each count one delivery for a different flight. So keep one log, and save it after each recording and closing. Tasks can't edit it at once, so have one task own it.
-- **It takes a totalizer that comes round to exactly an earlier start for the same delivery.** The new delivery is then refused, even if the earlier one's flight has been closed. Or it replaces the earlier one, if that's still listed for the same flight and is the truck's latest.
+- **It takes a totalizer that comes round to exactly an earlier start for the same delivery.** The new delivery is then refused, unless the earlier one has been closed and forgotten. Or it replaces the earlier one, if that's still listed for the same flight and is the truck's latest.
 - **Readings that overlap but start differently are two deliveries.** If one truck reads 0 to 10,500 L and then 10,000 to 11,000 L, those 500 L count in both.
-- **No call corrects a mistyped flight name.** The delivery stays with that name, and is refused for the right one, even after the mistyped flight is closed.
+- **No call corrects a mistyped flight name.** The delivery stays with that name, and is refused for the right one, even after the mistyped flight is closed, until it's forgotten.
 - It compares names exactly. If a flight number is used every day, close each day's flight before you record the next one's fuel, or put the date in its name.
 
 ## Closing a flight
@@ -194,7 +194,7 @@ fn main() {
     // XY1 has left. Store these before you save the log, which no longer has their figures.
     for delivery in log.close_flight("XY1") { Console.print("archived {delivery}") }
 
-    // The meter still shows that delivery, but it can't count again.
+    // The meter still shows that delivery, but the log remembers it.
     log.record("XY1", "T1", :into_aircraft) catch e { Console.print("refused: {e}") }
   }
 
@@ -216,11 +216,11 @@ listed T1 in: 6400.000 kg (8000.000 L at 800.000 kg/m³)
 
 **`log.close_flight(flight)`** takes the flight's deliveries out of `log.deliveries`, and returns them in the order first recorded. You can save them as JSON or bytes. It reads no meter, and doesn't ask whether the flight was cleared. If the flight has no delivery, as when it's closed twice, it fails with `:no_delivery` and leaves the log as it was.
 
-**A closed delivery never counts again.** The log keeps its truck, its before reading and its flight's name for good, and whether it's the truck's latest. So a saved log still grows, but slowly: 100,000 deliveries from 20 trucks come to 27 MB of JSON, and to 2 MB once they're closed.
+**A log forgets a closed delivery once it has recorded five new deliveries from that truck since the closing.** Refusals, replacements and other trucks' deliveries don't count. Until then it keeps the truck, the before reading, the flight's name and that count, and refuses the delivery. Afterwards a reading with that start is new, so a totalizer can come round, and a saved log holds nothing of the old one. A listed delivery is never forgotten.
 
 Each closing goes through the whole log, which takes about 30 ms with 100,000 deliveries listed. So allow ten minutes or so to close a backlog of 50,000 flights.
 
-**Upgrading.** Logs that were saved before closing was added still read back. If your program has run `stet accept`, `stet check` asks you to vouch for that with `:same`, for `FuelLog` and for your own types that hold one. Don't go back to an earlier version once you've closed a flight. It reads the JSON but drops the closed deliveries, so they could count again, and it refuses the bytes.
+**Upgrading.** Logs that earlier versions saved still read back, and their counts start at zero. If your program has run `stet accept`, `stet check` asks you to vouch for that with `:same`, for `FuelLog` and for your own types that hold one. Don't go back to an earlier version once you've closed a flight. It may refuse the bytes, and it reads the JSON but drops the counts. One from before closing was added drops the closed deliveries too, so they could count again.
 
 ## Testing with the stand-in meter
 A test that says `with fuel_uplift` gets a stand-in meter with no trucks.
@@ -269,20 +269,20 @@ For a log and its flights:
 - A flight is cleared exactly when it has no discrepancy, and is neither short nor over. A held one has every reason that applies, and how far short or over it is. Whatever the tolerance, none is cleared with its gauges below the required fuel.
 - Closing hands back all of a flight's deliveries and no others, in their order, and the log lists just the others, in theirs. It fails exactly when the flight has no delivery, and then changes nothing.
 - Closing one flight never changes another flight's result: its decision, its reasons, its figures or its error.
-- Recording and closing never make a log forget a closed delivery, or list it again for a flight of any name. Closing doesn't let a truck's earlier delivery be replaced.
-- A saved log whose deliveries are each valid is accepted exactly when it lists none twice, and none that's closed. It then has the same deliveries in the same order, and the same closed ones. Writing and reading the JSON or bytes is only tested.
+- A closed delivery is forgotten exactly when the fifth new delivery from its truck is recorded. Until then no recordings or closings list it again, for a flight of any name. Closing doesn't let a truck's earlier delivery be replaced.
+- A saved log whose deliveries are each valid is accepted exactly when it lists none twice, and none that's closed. It then has the same deliveries in the same order, and the same closed ones with the same counts. Writing and reading the JSON or bytes is only tested.
 
 It's also proved that no answer from the link makes the package panic.
 
 The proofs stop at what the package is given:
 - They don't cover your link, or show that its reading is the truck's own. `reading.uplift()` takes any possible reading, and `compare` can't tell which truck or delivery an uplift was for.
 - They don't show that every delivery was recorded, or that the flight, the direction and the fuel burned that you give are true.
-- They know a delivery only by its truck's name and its before reading, in one log. So the same fuel can still count twice: in two logs, under two names for one truck, or in readings that overlap. And a new delivery that starts exactly where an old one did is taken for the old one.
+- They know a delivery only by its truck's name and its before reading, in one log. So the same fuel can still count twice: once it's forgotten, in two logs, under two names for one truck, or in readings that overlap. And a new delivery that starts exactly where one that the log still has did is taken for that one.
 - A saved log that was edited or damaged is accepted if it keeps the rules, as when a delivery is missing or has another flight's name. A closed delivery that's missing from it can count again.
 - They cover the results that the package returns. `Verdict`, `Clearance` and their figures are plain data, so nothing vouches for one that you build or edit.
 - A wrong density or temperature that's inside the limits is accepted, as one in °F can be.
 - Nothing checks how well the straight line, or the expansion that you pass, fits your fuel.
 
-These are checked at run time: a saved `Uplift`'s reading and figures as it's read back, alone or in a log, that each saved delivery has some litres, and the range of each `Mass`, `Percent` or `Expansion` that your code makes.
+These are checked at run time: a saved `Uplift`'s reading and figures as it's read back, alone or in a log, that each saved delivery has some litres, the range of each saved count, and the range of each `Mass`, `Percent` or `Expansion` that your code makes.
 
-These are only tested: the ten-second limit, that the largest mass is 10^15 kg, the default expansion, reads that overlap or are canceled, converting outside input, that a saved uplift or log reads back the same, that closing makes a saved log smaller, a large log's speed, the wording of messages and printed results, the stand-in meter, the demo and the four example files above.
+These are only tested: the ten-second limit, that the largest mass is 10^15 kg, the default expansion, reads that overlap or are canceled, converting outside input, that a saved uplift or log reads back the same, that closing makes a saved log smaller, that a forgotten delivery leaves nothing in it, a large log's speed, the wording of messages and printed results, the stand-in meter, the demo and the four example files above.

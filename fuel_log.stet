@@ -32,12 +32,52 @@ fn Delivery.id(self) -> DeliveryId {
   DeliveryId { truck: @truck, start: @uplift.reading.totalizer.before }
 }
 
+// A totalizer comes round, and a reading can't say which turn it's from. So a closed delivery is
+// forgotten once this many new ones have been recorded from its truck.
+const forget_after = 5
+
+type DeliveriesSince = Int where 0 <= it < forget_after
+
 // What a log keeps of one truck's deliveries to flights that were closed. The truck's meter may
 // still show one of them, and it mustn't count for another flight.
 data ClosedDeliveries {
   flight_by_start: Map<Litres, Text>,
+  // How many new deliveries the truck has made since each was closed. One that's left out has had
+  // none, which is also how a log that was saved without these is read.
+  count_by_start: Map<Litres, DeliveriesSince> = Map(),
   // Whether the truck's latest delivery is among them. If so, none of its others can be replaced.
   has_latest: Bool,
+}
+
+fn ClosedDeliveries.count_for(self, start: Litres) -> DeliveriesSince {
+  @count_by_start.get(start) else 0
+}
+
+// Adds one to each count, and forgets the deliveries that reach `forget_after`.
+fn ClosedDeliveries.count_new_delivery(edit self) {
+  claim not @has_latest
+  claim every start: Litres { @has_counted(old self, start) }
+
+  @has_latest = false
+  starts = @flight_by_start.keys()
+  for at, start in starts {
+    invariant not @has_latest
+    invariant every other: Litres {
+      if starts[..at].has(other) {
+        @has_counted(old self, other)
+      } else {
+        @flight_by_start.get(other) == (old self).flight_by_start.get(other)
+          and @count_for(other) == (old self).count_for(other)
+      }
+    }
+
+    if DeliveriesSince.of(@count_for(start) + 1) is some(count) {
+      @count_by_start[start] = count
+    } else {
+      @count_by_start.swap_remove(start)
+      @flight_by_start.swap_remove(start)
+    }
+  }
 }
 
 // The deliveries are those of the flights that aren't closed, in the order that they were first
@@ -111,8 +151,8 @@ RecordError is Shown {
 
 // Reads a truck's meter once, and records its latest delivery for a flight. If the flight already
 // has that delivery, and the log has no later one by the truck, it's replaced. So asking twice is
-// harmless, and a delivery that was resumed counts once. One whose flight was closed is refused.
-// A failure leaves the log as it was.
+// harmless, and a delivery that was resumed counts once. One whose flight was closed is refused,
+// until it's forgotten. A failure leaves the log as it was.
 pub fn FuelLog.record(
   edit self,
   flight: Str,
@@ -149,13 +189,20 @@ pub fn FuelLog.record(
     }
   }
 
-  // No closed delivery is forgotten, but one stops being its truck's latest if another is added.
+  // Only a new delivery from its own truck counts towards forgetting a closed one.
   claim every other: Text {
+    is_added_to = other == truck and @deliveries.size > earlier.size
     every start: Litres {
-      @closed_under(other, start) == (old self).closed_under(other, start)
+      count = (old self).recorded_since(other, start) + if is_added_to { 1 } else { 0 }
+      if (old self).closed_under(other, start) is some(closed) and count < 5 {
+        @closed_under(other, start) == some(closed) and @recorded_since(other, start) == count
+      } else {
+        @closed_under(other, start) is none
+      }
     }
   }
 
+  // A closed delivery stops being its truck's latest if another is added.
   claim every other: Text {
     is_added_to = other == truck and @deliveries.size > earlier.size
     @has_closed_latest(other) == ((old self).has_closed_latest(other) and not is_added_to)
@@ -169,7 +216,7 @@ pub fn FuelLog.record(
   if @closed_flight(id) is some(holder) { fail RecordError.already_recorded(holder) }
 
   at = @by_id.get(id) else {
-    if edit @closed.get(truck) is some(closed) { closed.has_latest = false }
+    @count_new_delivery(truck)
     return @append(delivery)
   }
 
@@ -181,9 +228,16 @@ pub fn FuelLog.record(
   @deliveries[at] = delivery
 }
 
+fn FuelLog.count_new_delivery(edit self, truck: Str) {
+  edit closed = @closed.get(truck) else return
+  closed.count_new_delivery()
+  if closed.flight_by_start.is_empty() { @closed.swap_remove(truck) }
+}
+
 // Takes a flight's deliveries out of the log, and returns them in the order that they were first
-// recorded. The name is then free for a later flight, but those deliveries can't be recorded again.
-// This fails only with `:no_delivery`, and then leaves the log as it was.
+// recorded. The name is then free for a later flight, but each of those deliveries is refused until
+// five new ones have been recorded from its truck. This fails only with `:no_delivery`, and then
+// leaves the log as it was.
 pub fn FuelLog.close_flight(edit self, flight: Str) -> List<Delivery> fails CheckError
     uses nothing {
   spec earlier = old @deliveries
@@ -233,10 +287,20 @@ pub fn FuelLog.close_flight(edit self, flight: Str) -> List<Delivery> fails Chec
 
 fn FuelLog.remember_closed(edit self, delivery: Delivery, is_latest: Bool) {
   proved require not @by_id.has(delivery.id())
+  claim every truck: Text {
+    every start: Litres {
+      is_this = truck == delivery.truck and start == delivery.uplift.reading.totalizer.before
+      @closed_under(truck, start)
+          == if is_this { some(delivery.flight) } else { (old self).closed_under(truck, start) }
+        and @recorded_since(truck, start)
+          == if is_this { 0 } else { (old self).recorded_since(truck, start) }
+    }
+  }
 
   nothing_yet = ClosedDeliveries { flight_by_start: Map(), has_latest: false }
   edit closed = @closed.get_or_insert(delivery.truck, nothing_yet)
   closed.flight_by_start[delivery.id().start] = delivery.flight
+  closed.count_by_start.swap_remove(delivery.id().start)
   if is_latest { closed.has_latest = true }
 }
 
@@ -319,12 +383,27 @@ pub spec fn FuelLog.closed_under(self, truck: Str, start: Litres) -> Text? {
   if @closed.get(truck) is some(closed) { closed.flight_by_start.get(start) } else { none }
 }
 
+// How many new deliveries the log has taken from the truck since this one was closed.
+pub spec fn FuelLog.recorded_since(self, truck: Str, start: Litres) -> Int {
+  if @closed.get(truck) is some(closed) { closed.count_by_start.get(start) else 0 } else { 0 }
+}
+
+spec fn ClosedDeliveries.has_counted(self, earlier: ClosedDeliveries, start: Litres) -> Bool {
+  count = earlier.count_for(start) + 1
+  if earlier.flight_by_start.get(start) is some(flight) and count < forget_after {
+    @flight_by_start.get(start) == some(flight) and @count_for(start) == count
+  } else {
+    not @flight_by_start.has(start)
+  }
+}
+
 // Whether the last delivery that the log took from this truck has been closed.
 pub spec fn FuelLog.has_closed_latest(self, truck: Str) -> Bool {
   @closed.has(truck) and @closed[truck].has_latest
 }
 
-// Whether the closed deliveries are the earlier log's, and this flight's among `deliveries`.
+// Whether the closed deliveries are the earlier log's, with the same counts, and this flight's
+// among `deliveries`, with counts of zero.
 pub spec fn FuelLog.adds_closed(
   self,
   earlier: FuelLog,
@@ -338,7 +417,9 @@ pub spec fn FuelLog.adds_closed(
       }
 
       @closed_under(truck, start)
-        == if is_added { some(flight) } else { earlier.closed_under(truck, start) }
+          == if is_added { some(flight) } else { earlier.closed_under(truck, start) }
+        and @recorded_since(truck, start)
+          == if is_added { 0 } else { earlier.recorded_since(truck, start) }
     }
   }
 }

@@ -72,7 +72,7 @@ pub proof fn no_delivery_is_in_a_log_twice(log: FuelLog) {
   claim fuel_uplift.has_each_once(log.deliveries)
 }
 
-// However a log was made, it lists no delivery that was closed.
+// However a log was made, it lists no closed delivery that it still keeps.
 pub proof fn no_closed_delivery_is_listed(log: FuelLog) {
   claim every delivery in log.deliveries {
     log.closed_under(delivery.truck, delivery.uplift.reading.totalizer.before) is none
@@ -80,13 +80,14 @@ pub proof fn no_closed_delivery_is_listed(log: FuelLog) {
 }
 
 // A log's stand-in is what's saved. The claims on recording, checking and closing depend only on
-// these three things, so a log that has the same ones acts the same.
+// these four things, so a log that has the same ones acts the same.
 pub proof fn a_log_is_rebuilt_from_its_stand_in(log: FuelLog) {
   claim FuelLog.from_stand_in(log.stand_in()) is some(rebuilt)
     and rebuilt.deliveries == log.deliveries
     and every truck: Text {
       rebuilt.has_closed_latest(truck) == log.has_closed_latest(truck) and every start: Litres {
         rebuilt.closed_under(truck, start) == log.closed_under(truck, start)
+          and rebuilt.recorded_since(truck, start) == log.recorded_since(truck, start)
       }
     }
 }
@@ -200,6 +201,45 @@ pub fn archived_fuel_never_counts_again(
       every listed in log.deliveries {
         not listed.is_known_by(archived.truck, archived.uplift.reading)
       }
+    }
+  )
+}
+
+pub type Call = record(Text, Text, Direction, Expansion) | close(Text)
+
+// Whatever is recorded and closed next, and whatever the meters say.
+pub fn archived_fuel_only_counts_again_after_five_more(
+  edit log: FuelLog,
+  closed: Str,
+  which: Size,
+  calls: [Call],
+) -> ProofOnly<Bool> {
+  claim result
+
+  archive = log.close_flight(closed) catch _ { return proof_only(true) }
+  archived = archive.get(which) else return proof_only(true)
+  spec start = archived.uplift.reading.totalizer.before
+  var added = 0
+  for call in calls {
+    invariant 0 <= added < 5
+    invariant log.closed_under(archived.truck, start) is not none
+    invariant log.recorded_since(archived.truck, start) == added
+
+    match call {
+      :record(flight, truck, direction, expansion) => {
+        size = log.deliveries.size
+        log.record(flight, truck, direction, expansion) catch _ {}
+        if truck == archived.truck and log.deliveries.size > size { added += 1 }
+      }
+      :close(flight) => _ = log.close_flight(flight) catch _ {}
+    }
+
+    if added == 5 { return proof_only(true) }
+  }
+
+  proof_only(
+    every listed in log.deliveries {
+      not listed.is_known_by(archived.truck, archived.uplift.reading)
     }
   )
 }

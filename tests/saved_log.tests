@@ -62,13 +62,16 @@ test "a log is smaller once a flight is closed, and reads back without that flig
   expect log.record("XY2", "T1", :into_aircraft) fails :already_recorded("XY1")
 }
 
-test "a saved log keeps only the truck, the start and the flight of a closed delivery" {
+test "a saved log keeps only the truck, the start, the flight and the count of a closed delivery" {
   var log = wide_body_log()
   _ = log.close_flight("XY1")
+  deliver(edit log, "XY2", "T2", 50_000, 51_000)
+  _ = log.close_flight("XY2")
   expect json.encode(log)
     == `{"deliveries":[],"closed":{`
-      + `"T1":{"flight_by_start":[[995000.000,"XY1"]],"has_latest":true},`
-      + `"T2":{"flight_by_start":[[0.000,"XY1"]],"has_latest":true}}}`
+      + `"T1":{"flight_by_start":[[995000.000,"XY1"]],"count_by_start":[],"has_latest":true},`
+      + `"T2":{"flight_by_start":[[0.000,"XY1"],[50000.000,"XY2"]],`
+      + `"count_by_start":[[0.000,1]],"has_latest":true}}}`
 }
 
 // The delivery's figures take as little room as they can, so that there's the least to gain.
@@ -231,7 +234,12 @@ test "a saved log is refused if it holds an uplift that would be refused alone" 
   })
 }
 
-data RawClosed { flight_by_start: Map<Litres, Text>, has_latest: Bool }
+data RawClosed {
+  flight_by_start: Map<Litres, Text>,
+  count_by_start: Map<Litres, Int> = Map(),
+  has_latest: Bool,
+}
+
 data RawClosedLog is Json, Bytes { deliveries: List<RawDelivery>, closed: Map<Text, RawClosed> }
 
 test "a saved log is refused if a delivery is both listed and closed" {
@@ -244,4 +252,27 @@ test "a saved log is refused if a delivery is both listed and closed" {
   raw.deliveries.push(RawDelivery { ..delivery, flight: each("XY1", "XY2") })
   expect bytes.try_decode<FuelLog>(bytes.encode(raw)) is none
   expect complaint(json.encode(raw)).contains("must hold each delivery once")
+}
+
+test "a saved log is refused if it has a count that no log keeps" {
+  var log = wide_body_log()
+  _ = log.close_flight("XY1")
+  var raw = json.decode<RawClosedLog>(json.encode(log))
+
+  count = each(-1, 0, 4, 5)
+  raw.closed["T2"].count_by_start[0] = count
+  expect (json.try_decode<FuelLog>(json.encode(raw)) is not none) == (0 <= count <= 4)
+  expect (bytes.try_decode<FuelLog>(bytes.encode(raw)) is not none) == (0 <= count <= 4)
+}
+
+test "a saved count for a delivery that isn't closed doesn't shorten its wait" {
+  var log = two_flight_log()
+  deliver(edit log, "XY2", "T1", 10_000, 11_000)
+  _ = log.close_flight("XY1")
+  var raw = json.decode<RawClosedLog>(json.encode(log))
+  raw.closed["T1"].count_by_start[10_000] = 4
+
+  var edited = json.decode<FuelLog>(json.encode(raw))
+  expect edited.close_flight("XY2") == log.close_flight("XY2")
+  expect edited == log
 }
