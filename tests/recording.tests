@@ -1,8 +1,8 @@
 // These record deliveries in a log, as a dispatch program would.
 import fuel_uplift {
-  Direction, FuelLog, Litres, Meter, Reading, RecordError, Totalizer, read_uplift,
+  Direction, FlightFigures, FuelLog, Litres, Meter, Reading, RecordError, Totalizer, read_uplift,
 }
-import ./fuelling { set_meter }
+import ./fuelling { check_xy1, deliver, set_meter }
 
 with fuel_uplift
 
@@ -158,4 +158,31 @@ test "a refusal says why" {
   Meter.pump("T1", 10_000)
   expect refusal(edit log, "XY1", "T1") == "recorded"
   expect refusal(edit log, "XY2", "T1") == "that delivery is already recorded for flight XY1"
+}
+
+test "a stale reading doesn't clear a flight that should be held" {
+  var log = FuelLog.new()
+  deliver(edit log, "XY1", "T1", 0, 10_500)
+  earlier = copy log
+  for after in [Litres(10_000), 10_499.999, 200] {
+    expect deliver(edit log, "XY1", "T1", 0, after) fails :already_recorded("XY1")
+  }
+
+  expect deliver(edit log, "XY1", "T1", 0, 0) fails :no_litres
+  expect log == earlier
+  expect check_xy1(log, 0, 8_000, required: 8_000)
+    is :held(FlightFigures { difference: 400, .. }, [:discrepancy])
+
+  // It's the litres that mustn't fall, and these weigh less.
+  set_meter("T1", 0, 10_500, temperature: 25)
+  log.record("XY1", "T1", :out_of_aircraft)
+  expect listed(log) == ["XY1 T1 out_of_aircraft 8322.300"]
+}
+
+test "a delivery that's resumed through a rollover has more litres, with a lower after reading" {
+  var log = FuelLog.new()
+  deliver(edit log, "XY1", "T1", 995_000, 999_000)
+  deliver(edit log, "XY1", "T1", 995_000, 1_000)
+  expect listed(log) == ["XY1 T1 into_aircraft 4800.000"]
+  expect deliver(edit log, "XY1", "T1", 995_000, 999_000) fails :already_recorded("XY1")
 }
