@@ -103,6 +103,7 @@ pub type FuelLog {
   claim every id, _ in @by_id {
     not (@closed.get(id.truck) is some(closed) and closed.flight_by_start.has(id.start))
   }
+  claim every pub method { loses_no_litres(old @deliveries, @deliveries) }
 
 pub FuelLog is Equal
 
@@ -376,6 +377,15 @@ pub spec fn can_replace(deliveries: [Delivery], at: Int, flight: Str) -> Bool {
 pub spec fn changes_only(earlier: [Delivery], later: [Delivery], at: Int) -> Bool {
   later.size == max(earlier.size, at + 1)
     and every other in 0..earlier.size { other == at or later[other] == earlier[other] }
+}
+
+// Whether each delivery that's in both lists has at least as many litres in the later one.
+pub spec fn loses_no_litres(earlier: [Delivery], later: [Delivery]) -> Bool {
+  every was in earlier {
+    every now in later {
+      if now.is_known_by(was.truck, was.uplift.reading) { now.uplift.volume >= was.uplift.volume }
+    }
+  }
 }
 
 // The closed flight that had the truck's delivery with this before reading, if any did.

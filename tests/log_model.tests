@@ -71,7 +71,8 @@ fn model_record(edit model: List<Row>, entry: Entry, before: Int) -> Text {
 
   if known is some(at) {
     is_latest = not model[at + 1..].any(it => it.entry.truck == entry.truck)
-    if model[at].closed_at is not none or model[at].entry.flight != entry.flight or not is_latest {
+    is_own = model[at].closed_at is none and model[at].entry.flight == entry.flight
+    if not is_own or not is_latest or entry.thousands < model[at].entry.thousands {
       return "held by {model[at].entry.flight.name}"
     }
 
