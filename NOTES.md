@@ -17,13 +17,14 @@ None.
 11. Only the package can make or change a log. A recording or a closing that fails leaves it as it was. A check and a closing read no meter, and a check changes nothing.
 12. Closing a flight hands back all of its deliveries, and no others, in the order first recorded.
 13. Closing one flight never changes another flight's result.
+14. Recording again never lowers a delivery's litres.
 
 ## Other rules
 - `check_uplift` remembers nothing, so one delivery can clear two aircraft whose gauges rose alike. A log prevents that.
 - If the expected uplift is negative, the tolerance is the fixed minimum, unless a flight's metered total is below zero too. A total of exactly zero isn't a defuel, and a defuel with no expected fall gets the fixed minimum.
 - An expansion has no limit. With 79.92, 10,000 L of density 800 at 25 °C come to 8 kg.
 - Recording reports a meter's error ahead of no litres, and no litres ahead of a delivery that the log already has. A delivery of some litres is recorded even if it weighs less than half a gram.
-- A delivery that's recorded again takes the new reading even if that has fewer litres, and the default expansion if none is given.
+- A delivery that's recorded again takes the new reading even if that weighs less or goes the other way, so long as it has as many litres.
 - Until it's forgotten, a closed delivery is refused as already recorded, with its flight's name, even for a later flight of that name, and even if it was resumed.
 - A closed delivery still counts as its truck's latest, so closing never lets an earlier one be replaced.
 - A new delivery counts towards forgetting whatever its flight or direction, and even if it's a forgotten one that the link repeats.

@@ -147,7 +147,7 @@ XY2: that delivery is already recorded for flight XY1
 
 **`log.record(flight, truck, direction, expansion)`** reads the truck's meter once. The expansion is jet fuel's if you leave it out. It fails with a `MeterError` as `read_uplift` does, or else with a `RecordError`, and a failure leaves the log as it was. A delivery of no litres fails with `:no_litres`.
 
-A delivery is known by its truck and its totalizer's before reading. If the log already lists it for this flight, and has taken no later one from that truck, the new reading, direction and expansion take the old ones' place. So asking twice is harmless, and a delivery that was resumed counts once. Otherwise it fails with `:already_recorded(flight)`, which names the flight that has it, even if that flight has been closed, until the log [forgets it](#closing-a-flight).
+A delivery is known by its truck and its totalizer's before reading. If the log already lists it for this flight, and has taken no later one from that truck, a reading with as many litres or more replaces it, with the new direction and expansion. So a delivery that's asked for twice, or was resumed, counts once. Otherwise, as for a stale reading with fewer litres, it fails with `:already_recorded(flight)`, which names the flight that has it, even if that flight has been closed, until the log [forgets it](#closing-a-flight).
 
 **`log.check_flight(flight, gauges, tolerance, required, burned)`** reads no meter, and changes nothing. `required` is the fuel that the flight plan requires on board. `burned` is any that was burned between the two gauge readings, as by the APU, and is 0 if you leave it out.
 
@@ -165,7 +165,7 @@ Each `mass` is how far the gauges are from the required fuel. The figures includ
 
 A log has these limits:
 - **It knows nothing of other logs or copies.** Two logs, or a log and an earlier save of it, can each count one delivery for a different flight. So keep one log, and save it after each recording and closing. Tasks can't edit it at once, so have one task own it.
-- **It takes a totalizer that comes round to exactly an earlier start for the same delivery.** The new delivery is then refused, unless the earlier one has been closed and forgotten. Or it replaces the earlier one, if that's still listed for the same flight and is the truck's latest.
+- **It takes a totalizer that comes round to exactly an earlier start for the same delivery.** The new delivery is then refused, unless the earlier one has been closed and forgotten. Or it replaces the earlier one, if that's still listed for the same flight, is the truck's latest and has no more litres.
 - **Readings that overlap but start differently are two deliveries.** If one truck reads 0 to 10,500 L and then 10,000 to 11,000 L, those 500 L count in both.
 - **No call corrects a mistyped flight name.** The delivery stays with that name, and is refused for the right one, even after the mistyped flight is closed, until it's forgotten.
 - It compares names exactly. If a flight number is used every day, close each day's flight before you record the next one's fuel, or put the date in its name.
@@ -265,6 +265,7 @@ For one uplift:
 For a log and its flights:
 - No log holds two deliveries with the same truck name and before reading, so none counts twice, for one flight or for two.
 - `record` reads the named truck's meter once. It adds or replaces that one delivery, or gives the error, exactly as described above, and leaves the other deliveries alone. A failure changes nothing.
+- No call lowers a listed delivery's litres.
 - A flight's check counts all of that flight's deliveries and no others, and its figures, its tolerance and its errors are as described above.
 - A flight is cleared exactly when it has no discrepancy, and is neither short nor over. A held one has every reason that applies, and how far short or over it is. Whatever the tolerance, none is cleared with its gauges below the required fuel.
 - Closing hands back all of a flight's deliveries and no others, in their order, and the log lists just the others, in theirs. It fails exactly when the flight has no delivery, and then changes nothing.

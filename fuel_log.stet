@@ -151,9 +151,9 @@ RecordError is Shown {
 }
 
 // Reads a truck's meter once, and records its latest delivery for a flight. If the flight already
-// has that delivery, and the log has no later one by the truck, it's replaced. So asking twice is
-// harmless, and a delivery that was resumed counts once. One whose flight was closed is refused,
-// until it's forgotten. A failure leaves the log as it was.
+// has that delivery, with no more litres, and the log has no later one by the truck, it's replaced.
+// So a delivery that's asked for twice, or was resumed, counts once. One whose flight was closed is
+// refused, until it's forgotten. A failure leaves the log as it was.
 pub fn FuelLog.record(
   edit self,
   flight: Str,
@@ -175,7 +175,10 @@ pub fn FuelLog.record(
       } else if (old self).closed_under(truck, reading.totalizer.before) is some(closed) {
         fails RecordError.already_recorded(holder) and holder == closed
       } else if known is none
-          or (can_replace(earlier, at, flight) and not (old self).has_closed_latest(truck)) {
+          or (can_replace(earlier, at, flight)
+            and not (old self).has_closed_latest(truck)
+            and reading.totalizer.volume() is some(volume)
+            and volume >= earlier[at].uplift.volume) {
         succeeds
           and changes_only(earlier, @deliveries, at)
           and @deliveries[at].flight == flight
@@ -225,6 +228,9 @@ pub fn FuelLog.record(
   if holder != flight or @latest_by_truck.get(truck) != at or @is_latest_closed(truck) {
     fail RecordError.already_recorded(holder)
   }
+
+  // A delivery only grows, so fewer litres mean a stale reading, or a meter that has restarted.
+  if uplift.volume < @deliveries[at].uplift.volume { fail RecordError.already_recorded(holder) }
 
   @deliveries[at] = delivery
 }

@@ -47,9 +47,9 @@ test "a delivery that's recorded again keeps its place, with its new figures" {
     log.record("XY1", truck, :into_aircraft, expansion: 0)
   }
 
-  set_meter("T1", 0, 5_000, temperature: 25)
+  set_meter("T1", 0, 15_000, temperature: 25)
   log.record("XY1", "T1", :out_of_aircraft)
-  expect listed(log) == ["XY1 T1 out_of_aircraft 3963.000", "XY1 T2 into_aircraft 8000.000"]
+  expect listed(log) == ["XY1 T1 out_of_aircraft 11889.000", "XY1 T2 into_aircraft 8000.000"]
 }
 
 test "a delivery can't be replaced once its truck has fuelled another flight" {
