@@ -1,9 +1,10 @@
-// Records 100,000 deliveries, checks every flight, reads the log back, and closes a flight. Each of
+// Records 100,000 deliveries, checks every flight, reads the log back, and closes flights. Each of
 // those takes well under a second, and would take far longer than its limit if it searched the log
 // for every delivery.
 import bytes
 import fuel_uplift {
-  FuelLog, Gauges, Kilograms, Litres, Mass, Meter, Reading, Tolerance, Totalizer,
+  Delivery, FuelLog, Gauges, Kilograms, Litres, Mass, Meter, Reading, RecordError, Tolerance,
+  Totalizer,
 }
 import json
 
@@ -28,16 +29,18 @@ fn timed(what: Str, work: fn() -> Bool, limit: Duration = time_limit) {
   if taken > limit { panic("{what} took {taken}") }
 }
 
-// Offers every delivery to its flight, and returns how many were accepted. Each is of 800 kg.
+// Records the delivery with this number. Each is of 800 kg.
+fn record(edit log: FuelLog, n: Int, flight: Str, trucks: Int) {
+  before = Litres(1_000 * n)
+  totalizer = Totalizer { before, after: before + 1_000, range: 1_000_000_000 }
+  with Meter = Link { totalizer } { log.record(flight, "T{n % trucks}", :into_aircraft) }
+}
+
+// Offers every delivery to its flight, and returns how many were accepted.
 fn record_all(edit log: FuelLog, flights: Int, trucks: Int) -> Int {
   var accepted = 0
   for n in 0..delivery_count {
-    before = Litres(1_000 * n)
-    totalizer = Totalizer { before, after: before + 1_000, range: 1_000_000_000 }
-    with Meter = Link { totalizer } {
-      log.record("XY{n % flights}", "T{n % trucks}", :into_aircraft) catch _ { continue }
-    }
-
+    record(edit log, n, "XY{n % flights}", trucks) catch _ { continue }
     accepted += 1
   }
 
@@ -63,7 +66,43 @@ fn closes_first_flight(edit log: FuelLog, flights: Int) -> Bool {
   archive.size == delivery_count / flights and log.deliveries.size == delivery_count - archive.size
 }
 
+fn close_all(edit log: FuelLog, flights: [Text]) -> List<List<Delivery>> {
+  start = Clock.monotonic()
+  var archives = List<List<Delivery>>()
+  for flight in flights {
+    archives.push(log.close_flight(flight))
+    if Clock.monotonic() - start > time_limit { panic("closing is out of time") }
+  }
+
+  archives
+}
+
+fn closes_in_pairs(edit log: FuelLog) -> Bool {
+  pairs = log.deliveries.chunks(2).map(pair => copy pair)
+  archives = close_all(edit log, List.filled_by(pairs.size, n => "XY{n}")) catch _ { return false }
+  archives == pairs and log.deliveries.is_empty()
+}
+
+fn close_a_backlog() {
+  Console.print("a backlog of 50000 flights")
+  var log = FuelLog.new()
+  for n in 0..delivery_count { record(edit log, n, "XY{n / 2}", trucks: 20) }
+  if log.deliveries.any(it => it.uplift.mass != 800)
+      or log.deliveries.last_items(2).map(it => "{it.flight} {it.truck}").join(", ")
+        != "XY49999 T18, XY49999 T19" {
+    panic("the backlog isn't as it was recorded")
+  }
+
+  timed("closing them all", () => closes_in_pairs(edit log))
+  record(edit log, delivery_count - 1, "XY0", trucks: 20) catch e {
+    if e is RecordError.already_recorded("XY49999") { return }
+  }
+
+  panic("the last delivery wasn't refused as XY49999's")
+}
+
 fn main() {
+  close_a_backlog()
   for (flights, trucks) in [(1, 1), (1, delivery_count), (50_000, 20), (delivery_count, 1)] {
     Console.print("{flights} flights and {trucks} trucks")
     var log = FuelLog.new()
