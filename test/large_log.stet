@@ -77,6 +77,30 @@ fn close_all(edit log: FuelLog, flights: [Text]) -> List<List<Delivery>> {
   archives
 }
 
+// Closes the flights after the first, in their order or in the reverse.
+fn closes_the_rest(take log: FuelLog, flights: Int, is_reversed: Bool) -> Bool {
+  var names = List.filled_by(flights - 1, n => "XY{n + 1}")
+  if is_reversed { names.reverse() }
+
+  archives = close_all(edit log, names) catch _ { return false }
+  archives.all(archive => archive.size == delivery_count / flights) and log.deliveries.is_empty()
+}
+
+// However many closed deliveries the log has to forget, it then keeps up with new ones.
+fn goes_on_after_closing(take log: FuelLog, flights: Int, trucks: Int) -> Bool {
+  {
+    _ = close_all(edit log, List.filled_by(flights - 1, n => "XY{n + 1}"))
+    for n in delivery_count..2 * delivery_count {
+      record(edit log, n, "XY0", trucks)
+      if log.close_flight("XY0").size != 1 { return false }
+    }
+  } catch _ {
+    return false
+  }
+
+  true
+}
+
 fn closes_in_pairs(edit log: FuelLog) -> Bool {
   pairs = log.deliveries.chunks(2).map(pair => copy pair)
   archives = close_all(edit log, List.filled_by(pairs.size, n => "XY{n}")) catch _ { return false }
@@ -102,8 +126,13 @@ fn close_a_backlog() {
 }
 
 fn main() {
-  close_a_backlog()
-  for (flights, trucks) in [(1, 1), (1, delivery_count), (50_000, 20), (delivery_count, 1)] {
+  for (flights, trucks) in [
+    (1, 1),
+    (1, delivery_count),
+    (50_000, 20),
+    (delivery_count, 1),
+    (delivery_count, delivery_count),
+  ] {
     Console.print("{flights} flights and {trucks} trucks")
     var log = FuelLog.new()
     timed("recording", () => record_all(edit log, flights, trucks) == delivery_count)
@@ -121,5 +150,11 @@ fn main() {
     timed("recording after closing", () => record_all(edit log, flights, trucks) == still_open)
     timed("JSON after closing", () => json.try_decode<FuelLog>(json.encode(log)) == log)
     timed("bytes after closing", () => bytes.try_decode<FuelLog>(bytes.encode(log)) == log)
+
+    timed("closing the rest", () => closes_the_rest(log, flights, is_reversed: false))
+    timed("closing the rest in reverse", () => closes_the_rest(log, flights, is_reversed: true))
+    timed("going on after closing", () => goes_on_after_closing(log, flights, trucks))
   }
+
+  close_a_backlog()
 }
