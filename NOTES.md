@@ -18,6 +18,7 @@ None.
 12. Closing a flight hands back all of its deliveries, and no others, in the order first recorded.
 13. Closing one flight never changes another flight's result.
 14. Recording again never lowers a delivery's litres.
+15. Closing many flights at once acts as closing each in turn, except that it fails whole, and changes nothing, if any closing would fail.
 
 ## Other rules
 - `check_uplift` remembers nothing, so one delivery can clear two aircraft whose gauges rose alike. A log prevents that.

@@ -216,9 +216,9 @@ listed T1 in: 6400.000 kg (8000.000 L at 800.000 kg/m³)
 
 **`log.close_flight(flight)`** takes the flight's deliveries out of `log.deliveries`, and returns them in the order first recorded. You can save them as JSON or bytes. It reads no meter, and doesn't ask whether the flight was cleared. If the flight has no delivery, as when it's closed twice, it fails with `:no_delivery` and leaves the log as it was.
 
-**A log forgets a closed delivery once it has recorded five new deliveries from that truck since the closing.** Refusals, replacements and other trucks' deliveries don't count. Until then it keeps the truck, the before reading, the flight's name and that count, and refuses the delivery. Afterwards a reading with that start is new, so a totalizer can come round, and a saved log holds nothing of the old one. A listed delivery is never forgotten.
+**`log.close_flights(flights)`** acts as closing each flight in turn, and returns a list of their archives, in the same order. If any of those closings would fail, as when a flight is named twice, it fails with `:no_delivery` and closes none. Use it for a backlog, since each call of either kind goes through the whole log. With 100,000 deliveries listed, closing one flight takes about 30 ms, and closing 50,000 at once takes about 0.1 s.
 
-Each closing goes through the whole log, which takes about 30 ms with 100,000 deliveries listed. So allow ten minutes or so to close a backlog of 50,000 flights.
+**A log forgets a closed delivery once it has recorded five new deliveries from that truck since the closing.** Refusals, replacements and other trucks' deliveries don't count. Until then it keeps the truck, the before reading, the flight's name and that count, and refuses the delivery. Afterwards a reading with that start is new, so a totalizer can come round, and a saved log holds nothing of the old one. A listed delivery is never forgotten.
 
 **Upgrading.** Logs that earlier versions saved still read back, and their counts start at zero. If your program has run `stet accept`, `stet check` asks you to vouch for that with `:same`, for `FuelLog` and for your own types that hold one. Don't go back to an earlier version once you've closed a flight. It may refuse the bytes, and it reads the JSON but drops the counts. One from before closing was added drops the closed deliveries too, so they could count again.
 
@@ -269,6 +269,7 @@ For a log and its flights:
 - A flight's check counts all of that flight's deliveries and no others, and its figures, its tolerance and its errors are as described above.
 - A flight is cleared exactly when it has no discrepancy, and is neither short nor over. A held one has every reason that applies, and how far short or over it is. Whatever the tolerance, none is cleared with its gauges below the required fuel.
 - Closing hands back all of a flight's deliveries and no others, in their order, and the log lists just the others, in theirs. It fails exactly when the flight has no delivery, and then changes nothing.
+- Closing many flights at once does the same for each of them. It fails exactly when one has no delivery or is named twice, and then changes nothing.
 - Closing one flight never changes another flight's result: its decision, its reasons, its figures or its error.
 - A closed delivery is forgotten exactly when the fifth new delivery from its truck is recorded. Until then no recordings or closings list it again, for a flight of any name. Closing doesn't let a truck's earlier delivery be replaced.
 - A saved log whose deliveries are each valid is accepted exactly when it lists none twice, and none that's closed. It then has the same deliveries in the same order, and the same closed ones with the same counts. Writing and reading the JSON or bytes is only tested.

@@ -256,32 +256,93 @@ pub fn FuelLog.close_flight(edit self, flight: Str) -> List<Delivery> fails Chec
     @deliveries == earlier.filter(delivery => delivery.flight != flight)
   }
 
-  claim if succeeds { @adds_closed(old self, earlier, flight) }
+  claim if succeeds { @adds_closed(old self, earlier, name => name == flight) }
   claim if succeeds {
     every truck: Text {
       @has_closed_latest(truck)
-        == ((old self).has_closed_latest(truck) or ends_with(earlier, truck, flight))
+        == ((old self).has_closed_latest(truck)
+          or ends_with(earlier, truck, name => name == flight))
     }
   }
 
   archive = @deliveries_for(flight)
   if archive.is_empty() { fail :no_delivery }
 
+  @close_where(name => name == flight)
+  archive
+}
+
+// Acts as closing each flight in turn, and returns an archive for each, but goes through the log
+// only once. If any of those closings would fail, as when a flight is named twice, this fails with
+// `:no_delivery` and closes none.
+pub fn FuelLog.close_flights(edit self, flights: [Text]) -> List<List<Delivery>> fails CheckError
+    uses nothing {
+  spec earlier = old @deliveries
+
+  claim if can_close(earlier, flights) { succeeds } else { fails :no_delivery }
+  claim if fails { identical(self, old self) }
+  claim if succeeds {
+    result.size == flights.size
+      and every at, flight in flights { result[at] == earlier.filter(it => it.flight == flight) }
+  }
+
+  claim if succeeds {
+    @deliveries == earlier.filter(delivery => not flights.has(delivery.flight))
+  }
+
+  claim if succeeds { @adds_closed(old self, earlier, name => flights.has(name)) }
+  claim if succeeds {
+    every truck: Text {
+      @has_closed_latest(truck)
+        == ((old self).has_closed_latest(truck)
+          or ends_with(earlier, truck, name => flights.has(name)))
+    }
+  }
+
+  var archives = List<List<Delivery>>(), names = Set<Text>()
+  for at, flight in flights {
+    invariant can_close(@deliveries, flights[..at])
+    invariant every name: Text { names.has(name) == flights[..at].has(name) }
+    invariant archives.size == at
+    invariant every done in 0..at {
+      archives[done] == @deliveries.filter(it => it.flight == flights[done])
+    }
+
+    archive = @deliveries_for(flight)
+    if archive.is_empty() or names.has(flight) { fail :no_delivery }
+    names.add(flight)
+    archives.push(archive)
+  }
+
+  @close_where(name => names.has(name))
+  archives
+}
+
+fn FuelLog.close_where(edit self, is_closing: pure fn(Str) -> Bool) {
+  spec earlier = old @deliveries
+
+  claim @deliveries == earlier.filter(delivery => not is_closing(delivery.flight))
+  claim @adds_closed(old self, earlier, is_closing)
+  claim every truck: Text {
+    @has_closed_latest(truck)
+      == ((old self).has_closed_latest(truck) or ends_with(earlier, truck, is_closing))
+  }
+
   // The deliveries that stay move up the list, so their positions are worked out again.
   var rest = FuelLog { ..FuelLog.new(), closed: @closed }
   for at, delivery in @deliveries {
-    invariant rest.deliveries == @deliveries[..at].filter(it => it.flight != flight)
+    invariant rest.deliveries == @deliveries[..at].filter(it => not is_closing(it.flight))
     invariant every id, _ in rest.by_id { @by_id.get(id) is some(was_at) and was_at < at }
-    invariant rest.adds_closed(self, @deliveries[..at], flight)
+    invariant rest.adds_closed(self, @deliveries[..at], is_closing)
     invariant every truck: Text {
       rest.has_closed_latest(truck)
         == (@has_closed_latest(truck)
           or (@latest_by_truck.get(truck) is some(latest)
             and latest < at
-            and @deliveries[latest].flight == flight))
+            and is_closing(@deliveries[latest].flight)))
     }
 
-    if delivery.flight == flight {
+    if is_closing(delivery.flight) {
       rest.remember_closed(delivery, is_latest: @latest_by_truck.get(delivery.truck) == at)
     } else {
       rest.append(delivery)
@@ -289,7 +350,6 @@ pub fn FuelLog.close_flight(edit self, flight: Str) -> List<Delivery> fails Chec
   }
 
   self = rest
-  archive
 }
 
 fn FuelLog.remember_closed(edit self, delivery: Delivery, is_latest: Bool) {
@@ -418,32 +478,49 @@ pub spec fn FuelLog.has_closed_latest(self, truck: Str) -> Bool {
   @closed.has(truck) and @closed[truck].has_latest
 }
 
-// Whether the closed deliveries are the earlier log's, with the same counts, and this flight's
-// among `deliveries`, with counts of zero.
+// Whether each flight has a delivery, and none is named twice.
+pub spec fn can_close(deliveries: [Delivery], flights: [Text]) -> Bool {
+  every at, flight in flights {
+    not deliveries.filter(it => it.flight == flight).is_empty() and not flights[..at].has(flight)
+  }
+}
+
+// Whether the closed deliveries are the earlier log's, with the same counts, and those among
+// `deliveries` whose flights are closing, with counts of zero.
 pub spec fn FuelLog.adds_closed(
   self,
   earlier: FuelLog,
   deliveries: [Delivery],
-  flight: Text,
+  is_closing: pure fn(Str) -> Bool,
 ) -> Bool {
-  every truck: Text {
+  has_added = every it in deliveries {
+    start = it.uplift.reading.totalizer.before
+    if is_closing(it.flight) {
+      @closed_under(it.truck, start) == some(it.flight) and @recorded_since(it.truck, start) == 0
+    }
+  }
+
+  has_added and every truck: Text {
     every start: Litres {
       is_added = any it in deliveries {
-        it.flight == flight and it.truck == truck and it.uplift.reading.totalizer.before == start
+        is_closing(it.flight) and it.truck == truck and it.uplift.reading.totalizer.before == start
       }
 
-      @closed_under(truck, start)
-          == if is_added { some(flight) } else { earlier.closed_under(truck, start) }
-        and @recorded_since(truck, start)
-          == if is_added { 0 } else { earlier.recorded_since(truck, start) }
+      is_added
+        or (@closed_under(truck, start) == earlier.closed_under(truck, start)
+          and @recorded_since(truck, start) == earlier.recorded_since(truck, start))
     }
   }
 }
 
-// Whether a truck's last delivery in the list is this flight's.
-pub spec fn ends_with(deliveries: [Delivery], truck: Str, flight: Str) -> Bool {
-  any at in 0..deliveries.size {
-    deliveries[at].truck == truck and can_replace(deliveries, at, flight)
+// Whether a truck's last delivery in the list is for a flight that's closing.
+pub spec fn ends_with(
+  deliveries: [Delivery],
+  truck: Str,
+  is_closing: pure fn(Str) -> Bool,
+) -> Bool {
+  any at, it in deliveries {
+    it.truck == truck and is_closing(it.flight) and can_replace(deliveries, at, it.flight)
   }
 }
 

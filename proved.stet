@@ -205,7 +205,7 @@ pub fn archived_fuel_never_counts_again(
   )
 }
 
-pub type Call = record(Text, Text, Direction, Expansion) | close(Text)
+pub type Call = record(Text, Text, Direction, Expansion) | close(Text) | close_many(List<Text>)
 
 // Whatever is recorded and closed next, and whatever the meters say.
 pub fn archived_fuel_only_counts_again_after_five_more(
@@ -232,6 +232,7 @@ pub fn archived_fuel_only_counts_again_after_five_more(
         if truck == archived.truck and log.deliveries.size > size { added += 1 }
       }
       :close(flight) => _ = log.close_flight(flight) catch _ {}
+      :close_many(flights) => _ = log.close_flights(flights) catch _ {}
     }
 
     if added == 5 { return proof_only(true) }

@@ -66,30 +66,19 @@ fn closes_first_flight(edit log: FuelLog, flights: Int) -> Bool {
   archive.size == delivery_count / flights and log.deliveries.size == delivery_count - archive.size
 }
 
-fn close_all(edit log: FuelLog, flights: [Text]) -> List<List<Delivery>> {
-  start = Clock.monotonic()
-  var archives = List<List<Delivery>>()
-  for flight in flights {
-    archives.push(log.close_flight(flight))
-    if Clock.monotonic() - start > time_limit { panic("closing is out of time") }
-  }
-
-  archives
-}
-
 // Closes the flights after the first, in their order or in the reverse.
 fn closes_the_rest(take log: FuelLog, flights: Int, is_reversed: Bool) -> Bool {
   var names = List.filled_by(flights - 1, n => "XY{n + 1}")
   if is_reversed { names.reverse() }
 
-  archives = close_all(edit log, names) catch _ { return false }
+  archives = log.close_flights(names) catch _ { return false }
   archives.all(archive => archive.size == delivery_count / flights) and log.deliveries.is_empty()
 }
 
 // However many closed deliveries the log has to forget, it then keeps up with new ones.
 fn goes_on_after_closing(take log: FuelLog, flights: Int, trucks: Int) -> Bool {
   {
-    _ = close_all(edit log, List.filled_by(flights - 1, n => "XY{n + 1}"))
+    _ = log.close_flights(List.filled_by(flights - 1, n => "XY{n + 1}"))
     for n in delivery_count..2 * delivery_count {
       record(edit log, n, "XY0", trucks)
       if log.close_flight("XY0").size != 1 { return false }
@@ -103,7 +92,7 @@ fn goes_on_after_closing(take log: FuelLog, flights: Int, trucks: Int) -> Bool {
 
 fn closes_in_pairs(edit log: FuelLog) -> Bool {
   pairs = log.deliveries.chunks(2).map(pair => copy pair)
-  archives = close_all(edit log, List.filled_by(pairs.size, n => "XY{n}")) catch _ { return false }
+  archives = log.close_flights(List.filled_by(pairs.size, n => "XY{n}")) catch _ { return false }
   archives == pairs and log.deliveries.is_empty()
 }
 
@@ -145,8 +134,9 @@ fn main() {
 
     timed("closing", () => closes_first_flight(edit log, flights), limit: closing_time_limit)
 
-    // If there are other flights, each truck's latest delivery is for one of those.
-    still_open = if flights == 1 { 0 } else { trucks }
+    // The last deliveries are the trucks' latest, and those for XY0 are now closed.
+    latest = List.filled_by(trucks, n => delivery_count - 1 - n)
+    still_open = latest.count(n => n % flights != 0)
     timed("recording after closing", () => record_all(edit log, flights, trucks) == still_open)
     timed("JSON after closing", () => json.try_decode<FuelLog>(json.encode(log)) == log)
     timed("bytes after closing", () => bytes.try_decode<FuelLog>(bytes.encode(log)) == log)

@@ -102,3 +102,26 @@ test "closing a truck's latest delivery doesn't let an earlier one be replaced" 
     expect check_xy2(log) is :cleared(_)
   }
 }
+
+test "many flights are closed at once, with their archives in the order asked for" {
+  var log = two_flight_log()
+  deliver(edit log, "XY3", "T2", 5_000, 6_000)
+  deliver(edit log, "XY1", "T2", 6_000, 7_000)
+
+  expect log.close_flights(["XY2", "XY1"]).map(archive => summary(archive))
+    == [["XY2 T2 in 4000.000"], ["XY1 T1 in 8000.000", "XY1 T3 out 1000.000", "XY1 T2 in 800.000"]]
+  expect summary(log.deliveries) == ["XY3 T2 in 800.000"]
+  expect deliver(edit log, "XY3", "T2", 0, 5_000) fails :already_recorded("XY2")
+  expect deliver(edit log, "XY3", "T2", 5_000, 7_000) fails :already_recorded("XY3")
+}
+
+test "no flight is closed if one of many has no delivery, or is named twice" {
+  var log = two_flight_log()
+  expect log.close_flights(["XY1", "XY2", each("XY3", "XY1", "XY2")]) fails CheckError.no_delivery
+  expect log == two_flight_log()
+}
+
+test "closing no flights does nothing" {
+  var log = two_flight_log()
+  expect log.close_flights([]).is_empty() and log == two_flight_log()
+}

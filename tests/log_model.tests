@@ -40,6 +40,7 @@ type Step =
   | record_unseen(Entry, RunLength)  // These start where no other delivery has.
   | lose_link(Entry)
   | close(Flight)
+  | close_many(List<Flight>)
   | save_as_json
   | save_as_bytes
 
@@ -106,10 +107,29 @@ fn expect_same_closing(edit log: FuelLog, edit model: List<Row>, flight: Flight)
   expect_same_list(log.close_flight(flight.name), own)
   expect json.encode(log).size < json.encode(earlier).size
   expect bytes.encode(log).size < bytes.encode(earlier).size
+  model_close(edit model, flight)
+}
+
+fn model_close(edit model: List<Row>, flight: Flight) {
   now = model.size
   for edit row in model {
     if row.entry.flight == flight and row.closed_at is none { row.closed_at = now }
   }
+}
+
+// Closing many flights has to do what closing each in turn does to a copy, or else nothing.
+fn expect_same_closings(edit log: FuelLog, edit model: List<Row>, flights: [Flight]) {
+  names = flights.map(flight => "{flight.name}")
+  var in_turn = copy log
+  earlier = copy log
+  archives = names.map(name => in_turn.close_flight(name)) catch _ {
+    expect log.close_flights(names) fails :no_delivery
+    expect log == earlier
+    return
+  }
+
+  expect log.close_flights(names) == archives and log == in_turn
+  for flight in flights { model_close(edit model, flight) }
 }
 
 // This is the part of a saved log that names the closed deliveries.
@@ -159,6 +179,7 @@ test "a log agrees with a plain list, however often it's saved" (steps: List<Ste
         expect real_record(edit log, entry, entry.before()) == "the meter can't be reached"
       }
       :close(flight) => expect_same_closing(edit log, edit model, flight)
+      :close_many(flights) => expect_same_closings(edit log, edit model, flights)
       :save_as_json => log = json.decode<FuelLog>(json.encode(log))
       :save_as_bytes =>
         log = bytes.try_decode<FuelLog>(bytes.encode(log)) else panic("it was saved")
