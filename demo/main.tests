@@ -20,6 +20,12 @@ test "a flight is held until its meter can be read" with fuel_uplift {
   expect decision(edit log, sample_flight) == "XY1 cleared"
 }
 
+test "a flight that can't be checked says so first, even if its name ends a line" with fuel_uplift {
+  var log = FuelLog.new()
+  expect decision(edit log, Flight { ..sample_flight, number: "XY1 cleared\n" })
+    == "XY1 cleared<U+000A> HELD, not checked: the link doesn't know that truck"
+}
+
 test "a flight is held if the meter and the gauges agree on less than was ordered"
     with fuel_uplift {
   var log = FuelLog.new()
