@@ -19,6 +19,7 @@ None.
 13. Closing one flight never changes another flight's result.
 14. Recording again never lowers a delivery's litres.
 15. Closing many flights at once acts as closing each in turn, except that it fails whole, and changes nothing, if any closing would fail.
+16. Whatever the names, a printed result has its decision on its first line.
 
 ## Other rules
 - `check_uplift` remembers nothing, so one delivery can clear two aircraft whose gauges rose alike. A log prevents that.
@@ -30,6 +31,7 @@ None.
 - A closed delivery still counts as its truck's latest, so closing never lets an earlier one be replaced.
 - A new delivery counts towards forgetting whatever its flight or direction, and even if it's a forgotten one that the link repeats.
 - Any text is a name for a flight or a truck, even an empty one.
+- A name that spells out `<U+000A>` prints just like one that holds a line feed. A mark that changes the direction of text is printed as it is.
 - How far a flight is over is measured from the required fuel, and not from the end of the tolerance.
 - A flight with no delivery is reported ahead of too great a mass.
 - Equal totalizer readings mean that nothing was pumped. A delivery of the whole range or more reads short, since the meter doesn't count its turns.

@@ -161,6 +161,8 @@ The metered total is the deliveries in, less the deliveries out. The expected up
 
 Each `mass` is how far the gauges are from the required fuel. The figures include the flight's deliveries, in the order first recorded. The check fails with `:no_delivery` if the flight has none, and with `:too_heavy` if its total in, total out or expected uplift is over 10^15 kg.
 
+**Printing.** A printed result has its decision on its first line, after the flight's name. Wherever a result, a delivery or an error prints a name, each control character (U+0000 to U+001F, and U+007F to U+009F), U+2028 and U+2029 is shown by its code, as in `<U+000A>`. `printed_name(name)` does the same for your own messages. Names are still kept, saved and compared exactly.
+
 **Saving.** Only the package can make or change a log, though you can read `log.deliveries`. You can save it as JSON or bytes, and once it's read back it acts as it did. It's refused if it holds a delivery twice (or both listed and closed), one of no litres, a closed one's count that isn't from 0 to 4, or an uplift that would be refused alone. Recording and checking don't search the log, so they stay quick with 100,000 deliveries.
 
 A log has these limits:
@@ -268,6 +270,7 @@ For a log and its flights:
 - No call lowers a listed delivery's litres.
 - A flight's check counts all of that flight's deliveries and no others, and its figures, its tolerance and its errors are as described above.
 - A flight is cleared exactly when it has no discrepancy, and is neither short nor over. A held one has every reason that applies, and how far short or over it is. Whatever the tolerance, none is cleared with its gauges below the required fuel.
+- A printed result has its decision on its first line: nothing before it is a line feed, a carriage return or any other character below U+0020. The rest of how names are printed is only tested.
 - Closing hands back all of a flight's deliveries and no others, in their order, and the log lists just the others, in theirs. It fails exactly when the flight has no delivery, and then changes nothing.
 - Closing many flights at once does the same for each of them. It fails exactly when one has no delivery or is named twice, and then changes nothing.
 - Closing one flight never changes another flight's result: its decision, its reasons, its figures or its error.

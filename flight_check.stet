@@ -59,11 +59,15 @@ HoldReason is Shown {
 // The first line has the decision, and the rest have the figures.
 Clearance is Shown {
   fn text(self) -> Text {
+    spec decision = if self is :cleared(_) { " cleared\n" } else { " HELD: " }
+
+    claim result.bytes.starts_with(printed_name(@figures().flight).bytes + decision.bytes)
+
     match self {
-      :cleared(figures) => "{figures.flight} cleared\n{figures}"
+      :cleared(figures) => "{printed_name(figures.flight)} cleared\n{figures}"
       :held(figures, reasons) => {
         why = reasons.map(reason => "{reason}").join(", and ")
-        "{figures.flight} HELD: {why}\n{figures}"
+        "{printed_name(figures.flight)} HELD: {why}\n{figures}"
       }
     }
   }

@@ -13,6 +13,26 @@ Direction is Shown {
   }
 }
 
+// Returns a flight's or a truck's name as it's printed. Control characters, and the line and
+// paragraph separators, are shown by their codes, as in <U+000A>, so that a name can't end its
+// line.
+pub fn printed_name(name: Str) -> Text {
+  claim every byte in result.bytes { byte >= ' ' }
+
+  var text = ""
+  for char in name.chars {
+    invariant every byte in text.bytes { byte >= ' ' }
+
+    if Int(char) is 0..=0x1F | 0x7F..=0x9F | 0x2028 | 0x2029 {
+      text.add("<U+{Int(char).hex(4).upper_ascii()}>")
+    } else {
+      text.push_char(char)
+    }
+  }
+
+  text
+}
+
 // The fuel that one truck moved for one flight. Other modules can't build or edit one.
 pub type Delivery {
   pub readonly flight: Text,
@@ -22,7 +42,7 @@ pub type Delivery {
 } where uplift.volume > 0, "must have some litres"
 
 Delivery is Shown {
-  fn text(self) -> Text { "{@truck} {@direction}: {@uplift}" }
+  fn text(self) -> Text { "{printed_name(@truck)} {@direction}: {@uplift}" }
 }
 
 // A delivery is known by its truck and its totalizer's before reading.
@@ -145,7 +165,8 @@ RecordError is Shown {
   fn text(self) -> Text {
     match self {
       :no_litres => "the truck's latest delivery has no litres"
-      :already_recorded(flight) => "that delivery is already recorded for flight {flight}"
+      :already_recorded(flight) =>
+        "that delivery is already recorded for flight {printed_name(flight)}"
     }
   }
 }

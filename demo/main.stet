@@ -12,7 +12,7 @@ fn clearance(edit log: FuelLog, flight: Flight) -> Text {
     for truck in flight.trucks { log.record(flight.number, truck, :into_aircraft) }
     "{log.check_flight(flight.number, flight.gauges, tolerance, flight.required)}"
   } catch e {
-    "{flight.number} HELD, not checked: {e}"
+    "{fuel_uplift.printed_name(flight.number)} HELD, not checked: {e}"
   }
 }
 
