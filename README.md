@@ -170,6 +170,12 @@ A log has these limits:
 - **It takes a totalizer that comes round to exactly an earlier start for the same delivery.** The new delivery is then refused, unless the earlier one has been closed and forgotten. Or it replaces the earlier one, if that's still listed for the same flight, is the truck's latest and has no more litres.
 - **Readings that overlap but start differently are two deliveries.** If one truck reads 0 to 10,500 L and then 10,000 to 11,000 L, those 500 L count in both.
 - **No call corrects a mistyped flight name.** The delivery stays with that name, and is refused for the right one, even after the mistyped flight is closed, until it's forgotten.
+- **No call undoes recording the wrong truck.** Its fuel counts for that flight, and is refused for its own.
+- **A link that repeats a forgotten delivery gets it counted again.**
+- **A recording that's retried after the truck has fuelled another aircraft takes that aircraft's fuel.**
+- **Recording again needs the expansion again,** or it takes jet fuel's.
+- **A totalizer has to count up,** in a defuel too, and not restart for each delivery.
+- **A silent meter holds up the log's task for ten seconds.**
 - It compares names exactly. If a flight number is used every day, close each day's flight before you record the next one's fuel, or put the date in its name.
 
 ## Closing a flight
