@@ -184,7 +184,7 @@ pub fn closing_never_changes_another_flights_result(
 }
 
 // Whatever the meter says next, and even if the next flight has the same name.
-pub fn archived_fuel_never_counts_again(
+pub fn archived_fuel_is_refused_next_time(
   edit log: FuelLog,
   closed: Str,
   next: Str,
