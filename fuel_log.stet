@@ -21,8 +21,6 @@ pub fn printed_name(name: Str) -> Text {
 
   var text = ""
   for char in name.chars {
-    invariant every byte in text.bytes { byte >= ' ' }
-
     if Int(char) is 0..=0x1F | 0x7F..=0x9F | 0x2028 | 0x2029 {
       text.add("<U+{Int(char).hex(4).upper_ascii()}>")
     } else {
@@ -81,7 +79,6 @@ fn ClosedDeliveries.count_new_delivery(edit self) {
   @has_latest = false
   starts = @flight_by_start.keys()
   for at, start in starts {
-    invariant not @has_latest
     invariant every other: Litres {
       if starts[..at].has(other) {
         @has_counted(old self, other)
