@@ -3,7 +3,7 @@ import bytes
 import codec
 import fuel_uplift { FuelLog, Gauges, Litres, Meter, Volume }
 import json
-import ./fuelling { deliver, summary, usual }
+import ./fuelling { check_xy1, deliver, summary, usual }
 
 with fuel_uplift
 
@@ -105,6 +105,52 @@ test "a listed delivery is never forgotten, and its count starts when it's close
   deliver(edit log, "XY3", "T1", 0, 10_000)
 }
 
+test "an earlier delivery can't be replaced, even once the later one is closed and forgotten" {
+  var log = FuelLog.new()
+  deliver(edit log, "XY1", "T1", 0, 1_000)
+  deliver(edit log, "XY2", "T1", 1_000, 2_000)
+  _ = log.close_flight("XY2")
+  expect_not_replaced(edit log)
+
+  for after in [Litres(3_000), 3_500] {
+    deliver(edit log, "XY3", "T1", 2_000, after)
+    expect_not_replaced(edit log)
+  }
+
+  for n in 0..4 {
+    deliver_thousands(edit log, "XY3", "T1", from: 3_500 + 1_000 * n, count: 1)
+    expect_not_replaced(edit log)
+  }
+
+  expect log.close_flight("XY3").map(it => it.uplift.mass) == [1_200, 800, 800, 800, 800]
+  expect_not_replaced(edit log)
+
+  deliver(edit log, "XY1", "T1", 1_000, 2_000)
+  expect check_xy1(log, 0, 1_600, required: 1_600) is :cleared(_)
+  expect_not_replaced(edit log)
+}
+
+fn expect_not_replaced(edit log: FuelLog) {
+  expect deliver(edit log, "XY1", "T1", 0, 1_500) fails :already_recorded("XY1")
+}
+
+test "a defuel counts towards forgetting, and so does a forgotten delivery that's repeated" {
+  var log = FuelLog.new()
+  deliver(edit log, "XY1", "T1", 0, 10_000)
+  _ = log.close_flight("XY1")
+  deliver(edit log, "XY2", "T1", 10_000, 11_000, :out_of_aircraft)
+  _ = log.close_flight("XY2")
+  for before in [Litres(11_000), 12_000, 13_000, 14_000] {
+    deliver(edit log, "XY3", "T1", before, before + 1_000, :out_of_aircraft)
+  }
+
+  expect deliver(edit log, "XY4", "T1", 10_000, 11_000) fails :already_recorded("XY2")
+  deliver(edit log, "XY4", "T1", 0, 10_000)
+  deliver(edit log, "XY4", "T1", 10_000, 11_000)
+  expect log.check_flight("XY4", Gauges { before: 0, after: 8_800 }, usual, 8_800).figures().metered
+    == 8_800
+}
+
 test "a saved log holds nothing of a delivery that was forgotten" {
   var log = FuelLog.new(), never_had_it = FuelLog.new()
   deliver(edit log, "XY1", "T1", 0, 10_000)
@@ -138,4 +184,37 @@ test "the counts start at zero in a log that was saved without them" {
   deliver(edit log, "XY9", "T1", 0, 10_000)
   deliver(edit log, "XY9", "T1", 10_000, 20_000)
   expect summary(log.deliveries[5..]) == ["XY9 T1 in 8000.000", "XY9 T1 in 8000.000"]
+}
+
+// The first version that forgot closed deliveries wrote these, for the log in the next test.
+const counted_json = `{"deliveries":[],"closed":{"T1":{`
+  + `"flight_by_start":[[0.000,"XY1"],[10000.000,"XY2"],[11000.000,"XY2"],[12000.000,"XY2"]],`
+  + `"count_by_start":[[0.000,3]],"has_latest":true}}}`
+
+const counted_bytes = "82fa872bbb6062425431834956fb683b72016800435859311a809698435859321ac0d8a743"
+  + "5859321a001bb743585932620003"
+
+test "a log with counts saves exactly as it did, and carries on from them" {
+  var original = FuelLog.new()
+  deliver(edit original, "XY1", "T1", 0, 10_000)
+  _ = original.close_flight("XY1")
+  deliver_thousands(edit original, "XY2", "T1", from: 10_000, count: 3)
+  _ = original.close_flight("XY2")
+  expect json.encode(original) == counted_json
+    and codec.hex(bytes.encode(original)) == counted_bytes
+
+  restored = if each(true, false) {
+    json.try_decode<FuelLog>(counted_json)
+  } else {
+    bytes.try_decode<FuelLog>(codec.from_hex(counted_bytes) else panic("that's hex"))
+  }
+
+  var log = restored else panic("a log that was saved reads back")
+  expect log == original
+  deliver(edit log, "XY3", "T1", 13_000, 14_000)
+  expect deliver(edit log, "XY9", "T1", 0, 10_000) fails :already_recorded("XY1")
+
+  deliver(edit log, "XY3", "T1", 14_000, 15_000)
+  expect deliver(edit log, "XY9", "T1", 10_000, 11_000) fails :already_recorded("XY2")
+  deliver(edit log, "XY9", "T1", 0, 10_000)
 }

@@ -37,6 +37,19 @@ test "a name that isn't ASCII prints as it is" {
   expect "{log.check_flight("É1", gauges, usual, required: 8_000)}".starts_with("É1 cleared\n")
 }
 
+test "two names that print alike are still two flights" {
+  var log = FuelLog.new()
+  deliver(edit log, "A\n", "T1", 0, 10_000)
+  deliver(edit log, "A<U+000A>", "T2", 0, 5_000)
+  for (flight, fuel) in [("A\n", Mass(8_000)), ("A<U+000A>", 4_000)] {
+    clearance = log.check_flight(flight, Gauges { before: 0, after: fuel }, usual, required: fuel)
+    expect "{clearance}".lines()[0] == "A<U+000A> cleared"
+  }
+
+  archives = log.close_flights(["A\n", "A<U+000A>"])
+  expect archives.map(archive => archive.map(it => it.uplift.mass)) == [[8_000], [4_000]]
+}
+
 fn as_the_ticket_prints(name: Str) -> Text {
   var text = ""
   for char in name.chars {

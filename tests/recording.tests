@@ -186,3 +186,46 @@ test "a delivery that's resumed through a rollover has more litres, with a lower
   expect listed(log) == ["XY1 T1 into_aircraft 4800.000"]
   expect deliver(edit log, "XY1", "T1", 995_000, 999_000) fails :already_recorded("XY1")
 }
+
+test "a recording that's retried after the truck has pumped again takes the later fuel" {
+  var log = FuelLog.new()
+  Meter.add_truck("T1")
+  Meter.pump("T1", 10_000)
+  Meter.fail_next("T1", :silent)
+  start = Clock.monotonic()
+  expect log.record("XY1", "T1", :into_aircraft) fails :timed_out
+  expect Clock.monotonic() - start == 10s and log == FuelLog.new()
+
+  Meter.pump("T1", 10_100)
+  log.record("XY1", "T1", :into_aircraft)
+  expect listed(log) == ["XY1 T1 into_aircraft 8080.000"]
+  expect log.record("XY2", "T1", :into_aircraft) fails :already_recorded("XY1")
+}
+
+test "recording again with no expansion takes jet fuel's" {
+  var log = FuelLog.new()
+  totalizer = Totalizer { before: 0, after: 10_000, range: 1_000_000 }
+  Meter.set_reading("T1", Reading { totalizer, density: 720, temperature: 35 })
+  log.record("XY1", "T1", :into_aircraft, expansion: 0.92)
+  expect listed(log) == ["XY1 T1 into_aircraft 7016.000"]
+
+  log.record("XY1", "T1", :into_aircraft)
+  expect listed(log) == ["XY1 T1 into_aircraft 7052.000"]
+}
+
+test "a totalizer that runs backwards in a defuel is taken for a rollover, and holds the flight" {
+  var log = FuelLog.new()
+  deliver(edit log, "XY1", "T1", 10_000, 8_750, :out_of_aircraft)
+  expect listed(log) == ["XY1 T1 out_of_aircraft 799000.000"]
+  expect check_xy1(log, 10_000, 9_000, required: 9_000)
+    is :held(FlightFigures { difference: -798_000, tolerance: 100, .. }, [:discrepancy])
+}
+
+test "readings that overlap but start differently are two deliveries" {
+  var log = FuelLog.new()
+  deliver(edit log, "XY1", "T1", 0, 10_500)
+  deliver(edit log, "XY1", "T1", 10_000, 11_000)
+  expect listed(log) == ["XY1 T1 into_aircraft 8400.000", "XY1 T1 into_aircraft 800.000"]
+  expect check_xy1(log, 0, 8_800, required: 8_800)
+    is :held(FlightFigures { difference: 400, tolerance: 176, .. }, [:discrepancy])
+}
