@@ -5,7 +5,8 @@ pub module
 import bytes { Bytes }
 import json { Json }
 
-part flight_check, fuel_log
+part delivery, flight_check, fuel_log, printed_name
+part fuel_log/closing, fuel_log/forgetting, fuel_log/recording, fuel_log/saving
 
 must not panic
 

@@ -1,0 +1,110 @@
+// What a log remembers of a delivery once its flight is closed, and when it forgets it.
+
+part of fuel_uplift
+
+// A totalizer comes round, and a reading can't say which turn it's from. So a closed delivery is
+// forgotten once this many new ones have been recorded from its truck.
+const forget_after = 5
+
+type DeliveriesSince = Int where 0 <= it < forget_after
+
+// What a log keeps of one truck's deliveries to flights that were closed. The truck's meter may
+// still show one of them, and it mustn't count for another flight.
+data ClosedDeliveries {
+  flight_by_start: Map<Litres, Text>,
+  // How many new deliveries the truck has made since each was closed. One that's left out has had
+  // none, which is also how a log that was saved without these is read.
+  count_by_start: Map<Litres, DeliveriesSince> = Map(),
+  // Whether the truck's latest delivery is among them. If so, none of its others can be replaced.
+  has_latest: Bool,
+}
+
+fn ClosedDeliveries.count_for(self, start: Litres) -> DeliveriesSince {
+  @count_by_start.get(start) else 0
+}
+
+// Returns the closed flight that had this delivery, if any did.
+fn FuelLog.closed_flight(self, id: DeliveryId) -> Text? {
+  (try @closed.get(id.truck)).flight_by_start.get(id.start)
+}
+
+fn FuelLog.is_latest_closed(self, truck: Str) -> Bool {
+  @closed.get(truck) is some(closed) and closed.has_latest
+}
+
+fn FuelLog.remember_closed(edit self, delivery: Delivery, is_latest: Bool) {
+  proved require not @by_id.has(delivery.id())
+  claim every truck: Text {
+    every start: Litres {
+      is_this = truck == delivery.truck and start == delivery.uplift.reading.totalizer.before
+      @closed_under(truck, start)
+          == if is_this { some(delivery.flight) } else { (old self).closed_under(truck, start) }
+        and @recorded_since(truck, start)
+          == if is_this { 0 } else { (old self).recorded_since(truck, start) }
+    }
+  }
+
+  nothing_yet = ClosedDeliveries { flight_by_start: Map(), has_latest: false }
+  edit closed = @closed.get_or_insert(delivery.truck, nothing_yet)
+  closed.flight_by_start[delivery.id().start] = delivery.flight
+  closed.count_by_start.swap_remove(delivery.id().start)
+  if is_latest { closed.has_latest = true }
+}
+
+fn FuelLog.count_new_delivery(edit self, truck: Str) {
+  edit closed = @closed.get(truck) else return
+  closed.count_new_delivery()
+  if closed.flight_by_start.is_empty() { @closed.swap_remove(truck) }
+}
+
+// Adds one to each count, and forgets the deliveries that reach `forget_after`.
+fn ClosedDeliveries.count_new_delivery(edit self) {
+  claim not @has_latest
+  claim every start: Litres { @has_counted(old self, start) }
+
+  @has_latest = false
+  starts = @flight_by_start.keys()
+  for at, start in starts {
+    invariant every other: Litres {
+      if starts[..at].has(other) {
+        @has_counted(old self, other)
+      } else {
+        @flight_by_start.get(other) == (old self).flight_by_start.get(other)
+          and @count_for(other) == (old self).count_for(other)
+      }
+    }
+
+    if DeliveriesSince.of(@count_for(start) + 1) is some(count) {
+      @count_by_start[start] = count
+    } else {
+      @count_by_start.swap_remove(start)
+      @flight_by_start.swap_remove(start)
+    }
+  }
+}
+
+// The claims on a log are written in terms of these definitions.
+
+// The closed flight that had the truck's delivery with this before reading, if any did.
+pub spec fn FuelLog.closed_under(self, truck: Str, start: Litres) -> Text? {
+  if @closed.get(truck) is some(closed) { closed.flight_by_start.get(start) } else { none }
+}
+
+// How many new deliveries the log has taken from the truck since this one was closed.
+pub spec fn FuelLog.recorded_since(self, truck: Str, start: Litres) -> Int {
+  if @closed.get(truck) is some(closed) { closed.count_by_start.get(start) else 0 } else { 0 }
+}
+
+// Whether the last delivery that the log took from this truck has been closed.
+pub spec fn FuelLog.has_closed_latest(self, truck: Str) -> Bool {
+  @closed.has(truck) and @closed[truck].has_latest
+}
+
+spec fn ClosedDeliveries.has_counted(self, earlier: ClosedDeliveries, start: Litres) -> Bool {
+  count = earlier.count_for(start) + 1
+  if earlier.flight_by_start.get(start) is some(flight) and count < forget_after {
+    @flight_by_start.get(start) == some(flight) and @count_for(start) == count
+  } else {
+    not @flight_by_start.has(start)
+  }
+}
