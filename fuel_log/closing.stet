@@ -29,7 +29,7 @@ pub fn FuelLog.close_flight(edit self, flight: Str) -> List<Delivery> fails Chec
   archive = @deliveries_for(flight)
   if archive.is_empty() { fail :no_delivery }
 
-  @close_where(name => name == flight)
+  @move_to_closed(name => name == flight)
   archive
 }
 
@@ -75,11 +75,13 @@ pub fn FuelLog.close_flights(edit self, flights: [Text]) -> List<List<Delivery>>
     archives.push(archive)
   }
 
-  @close_where(name => names.has(name))
+  @move_to_closed(name => names.has(name))
   archives
 }
 
-fn FuelLog.close_where(edit self, is_closing: pure fn(Str) -> Bool) {
+// Does the closing for both calls above. In one pass through the log, it takes the deliveries of
+// the flights that are closing out of the list, and remembers each as closed.
+fn FuelLog.move_to_closed(edit self, is_closing: pure fn(Str) -> Bool) {
   spec earlier = old @deliveries
 
   claim @deliveries == earlier.filter(delivery => not is_closing(delivery.flight))
