@@ -51,6 +51,15 @@ fn FuelLog.deliveries_for(self, flight: Str) -> List<Delivery> {
   positions.map(at => @deliveries[at])
 }
 
+// Whether the listed delivery at this position is the last that the log took from its truck.
+// `latest_by_truck` only knows the truck's last listed one, and a later one may have been closed.
+fn FuelLog.is_latest(self, at: Size) -> Bool {
+  proved require at < @deliveries.size
+
+  truck = @deliveries[at].truck
+  @latest_by_truck.get(truck) == at and not @is_latest_closed(truck)
+}
+
 // Adds a delivery that the log doesn't have yet.
 fn FuelLog.append(edit self, take delivery: Delivery) {
   proved require not @by_id.has(delivery.id()) and @closed_flight(delivery.id()) is none

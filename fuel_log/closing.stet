@@ -106,7 +106,7 @@ fn FuelLog.move_to_closed(edit self, is_closing: pure fn(Str) -> Bool) {
     }
 
     if is_closing(delivery.flight) {
-      rest.remember_closed(delivery, is_latest: @latest_by_truck.get(delivery.truck) == at)
+      rest.remember_closed(delivery, is_latest: @is_latest(at))
     } else {
       rest.append(delivery)
     }

@@ -51,18 +51,21 @@ fn FuelLog.remember_closed(edit self, delivery: Delivery, is_latest: Bool) {
   if is_latest { closed.has_latest = true }
 }
 
-fn FuelLog.count_new_delivery(edit self, truck: Str) {
+// A new delivery does two things to its truck's closed ones. None of them is the truck's latest any
+// more, and each comes closer to being forgotten.
+fn FuelLog.note_new_delivery(edit self, truck: Str) {
+  claim not @has_closed_latest(truck)
+
   edit closed = @closed.get(truck) else return
+  closed.has_latest = false
   closed.count_new_delivery()
   if closed.flight_by_start.is_empty() { @closed.swap_remove(truck) }
 }
 
 // Adds one to each count, and forgets the deliveries that reach `forget_after`.
 fn ClosedDeliveries.count_new_delivery(edit self) {
-  claim not @has_latest
   claim every start: Litres { @has_counted(old self, start) }
 
-  @has_latest = false
   starts = @flight_by_start.keys()
   for at, start in starts {
     invariant every other: Litres {

@@ -87,14 +87,12 @@ pub fn FuelLog.record(
   if @closed_flight(id) is some(holder) { fail RecordError.already_recorded(holder) }
 
   at = @by_id.get(id) else {
-    @count_new_delivery(truck)
+    @note_new_delivery(truck)
     return @append(delivery)
   }
 
   holder = @deliveries[at].flight
-  if holder != flight or @latest_by_truck.get(truck) != at or @is_latest_closed(truck) {
-    fail RecordError.already_recorded(holder)
-  }
+  if holder != flight or not @is_latest(at) { fail RecordError.already_recorded(holder) }
 
   // A delivery only grows, so fewer litres mean a stale reading, or a meter that has restarted.
   if uplift.volume < @deliveries[at].uplift.volume { fail RecordError.already_recorded(holder) }
