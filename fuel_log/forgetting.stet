@@ -9,11 +9,11 @@ const forget_after = 5
 type DeliveriesSince = Int where 0 <= it < forget_after
 
 // What a log keeps of one truck's deliveries to flights that were closed. The truck's meter may
-// still show one of them, and it mustn't count for another flight.
+// still show one of them, and it mustn't count for another flight. Only the methods below change
+// the two maps, and saving.stet says why there are two.
 data ClosedDeliveries {
   flight_by_start: Map<Litres, Text>,
-  // How many new deliveries the truck has made since each was closed. One that's left out has had
-  // none, which is also how a log that was saved without these is read.
+  // How many new deliveries the truck has made since each was closed, if it has made any.
   count_by_start: Map<Litres, DeliveriesSince> = Map(),
   // Whether the truck's latest delivery is among them. If so, none of its others can be replaced.
   has_latest: Bool,
@@ -23,43 +23,17 @@ fn ClosedDeliveries.count_for(self, start: Litres) -> DeliveriesSince {
   @count_by_start.get(start) else 0
 }
 
-// Returns the closed flight that had this delivery, if any did.
-fn FuelLog.closed_flight(self, id: DeliveryId) -> Text? {
-  (try @closed.get(id.truck)).flight_by_start.get(id.start)
+fn ClosedDeliveries.remember(edit self, start: Litres, flight: Str) {
+  @flight_by_start[start] = flight
+
+  // A save that was edited can have a count for a delivery that wasn't closed. Keeping that count
+  // would have the delivery forgotten early.
+  @count_by_start.swap_remove(start)
 }
 
-fn FuelLog.is_latest_closed(self, truck: Str) -> Bool {
-  @closed.get(truck) is some(closed) and closed.has_latest
-}
-
-fn FuelLog.remember_closed(edit self, delivery: Delivery, is_latest: Bool) {
-  proved require not @by_id.has(delivery.id())
-  claim every truck: Text {
-    every start: Litres {
-      is_this = truck == delivery.truck and start == delivery.uplift.reading.totalizer.before
-      @closed_under(truck, start)
-          == if is_this { some(delivery.flight) } else { (old self).closed_under(truck, start) }
-        and @recorded_since(truck, start)
-          == if is_this { 0 } else { (old self).recorded_since(truck, start) }
-    }
-  }
-
-  nothing_yet = ClosedDeliveries { flight_by_start: Map(), has_latest: false }
-  edit closed = @closed.get_or_insert(delivery.truck, nothing_yet)
-  closed.flight_by_start[delivery.id().start] = delivery.flight
-  closed.count_by_start.swap_remove(delivery.id().start)
-  if is_latest { closed.has_latest = true }
-}
-
-// A new delivery does two things to its truck's closed ones. None of them is the truck's latest any
-// more, and each comes closer to being forgotten.
-fn FuelLog.note_new_delivery(edit self, truck: Str) {
-  claim not @has_closed_latest(truck)
-
-  edit closed = @closed.get(truck) else return
-  closed.has_latest = false
-  closed.count_new_delivery()
-  if closed.flight_by_start.is_empty() { @closed.swap_remove(truck) }
+fn ClosedDeliveries.forget(edit self, start: Litres) {
+  @flight_by_start.swap_remove(start)
+  @count_by_start.swap_remove(start)
 }
 
 // Adds one to each count, and forgets the deliveries that reach `forget_after`.
@@ -80,10 +54,48 @@ fn ClosedDeliveries.count_new_delivery(edit self) {
     if DeliveriesSince.of(@count_for(start) + 1) is some(count) {
       @count_by_start[start] = count
     } else {
-      @count_by_start.swap_remove(start)
-      @flight_by_start.swap_remove(start)
+      @forget(start)
     }
   }
+}
+
+// Returns the closed flight that had this delivery, if any did.
+fn FuelLog.closed_flight(self, id: DeliveryId) -> Text? {
+  (try @closed.get(id.truck)).flight_by_start.get(id.start)
+}
+
+fn FuelLog.is_latest_closed(self, truck: Str) -> Bool {
+  @closed.get(truck) is some(closed) and closed.has_latest
+}
+
+// Keeps a delivery whose flight is closing. No new deliveries have been counted against it yet.
+fn FuelLog.remember_closed(edit self, delivery: Delivery, is_latest: Bool) {
+  proved require not @by_id.has(delivery.id())
+  claim every truck: Text {
+    every start: Litres {
+      is_this = truck == delivery.truck and start == delivery.uplift.reading.totalizer.before
+      @closed_under(truck, start)
+          == if is_this { some(delivery.flight) } else { (old self).closed_under(truck, start) }
+        and @recorded_since(truck, start)
+          == if is_this { 0 } else { (old self).recorded_since(truck, start) }
+    }
+  }
+
+  nothing_yet = ClosedDeliveries { flight_by_start: Map(), has_latest: false }
+  edit closed = @closed.get_or_insert(delivery.truck, nothing_yet)
+  closed.remember(delivery.id().start, delivery.flight)
+  if is_latest { closed.has_latest = true }
+}
+
+// A new delivery does two things to its truck's closed ones. None of them is the truck's latest any
+// more, and each comes closer to being forgotten.
+fn FuelLog.note_new_delivery(edit self, truck: Str) {
+  claim not @has_closed_latest(truck)
+
+  edit closed = @closed.get(truck) else return
+  closed.has_latest = false
+  closed.count_new_delivery()
+  if closed.flight_by_start.is_empty() { @closed.swap_remove(truck) }
 }
 
 // The claims on a log are written in terms of these definitions.

@@ -1,4 +1,15 @@
 // Saves a log as JSON or bytes, and reads it back.
+//
+// A log saves its ClosedDeliveries just as it holds them, and saved logs have to keep their form.
+// That forces two shapes:
+// - A closed delivery is split between `flight_by_start` and `count_by_start`. The counts came
+//   later, so a save may have none, and one that's left out is zero.
+// - A truck's latest delivery is split between `has_latest` and `latest_by_truck`. Once that
+//   delivery is closed the list can't show it, so the flag is saved, while the index is rebuilt.
+//
+// A log could hold other shapes and convert them here. But that would add a pass to each save and
+// load, and any change to FuelLog's fields stops the build of an importer that has run
+// `stet accept`, until it vouches for its old data.
 
 part of fuel_uplift
 
