@@ -57,12 +57,12 @@ fn FuelLog.is_latest(self, at: Size) -> Bool {
   proved require at < @deliveries.size
 
   truck = @deliveries[at].truck
-  @latest_by_truck.get(truck) == at and not @is_latest_closed(truck)
+  @latest_by_truck.get(truck) == at and not @look_up_has_closed_latest(truck)
 }
 
 // Adds a delivery that the log doesn't have yet.
 fn FuelLog.append(edit self, take delivery: Delivery) {
-  proved require not @by_id.has(delivery.id()) and @closed_flight(delivery.id()) is none
+  proved require not @by_id.has(delivery.id()) and @look_up_closed_under(delivery.id()) is none
   claim @deliveries == old @deliveries + [old delivery]
 
   at = @deliveries.size

@@ -19,7 +19,7 @@ data ClosedDeliveries {
   has_latest: Bool,
 }
 
-fn ClosedDeliveries.count_for(self, start: Litres) -> DeliveriesSince {
+fn ClosedDeliveries.look_up_recorded_since(self, start: Litres) -> DeliveriesSince {
   @count_by_start.get(start) else 0
 }
 
@@ -47,11 +47,11 @@ fn ClosedDeliveries.count_new_delivery(edit self) {
         @has_counted(old self, other)
       } else {
         @flight_by_start.get(other) == (old self).flight_by_start.get(other)
-          and @count_for(other) == (old self).count_for(other)
+          and @look_up_recorded_since(other) == (old self).look_up_recorded_since(other)
       }
     }
 
-    if DeliveriesSince.of(@count_for(start) + 1) is some(count) {
+    if DeliveriesSince.of(@look_up_recorded_since(start) + 1) is some(count) {
       @count_by_start[start] = count
     } else {
       @forget(start)
@@ -60,11 +60,15 @@ fn ClosedDeliveries.count_new_delivery(edit self) {
 }
 
 // Returns the closed flight that had this delivery, if any did.
-fn FuelLog.closed_flight(self, id: DeliveryId) -> Text? {
+fn FuelLog.look_up_closed_under(self, id: DeliveryId) -> Text? {
+  claim result == @closed_under(id.truck, id.start)
+
   (try @closed.get(id.truck)).flight_by_start.get(id.start)
 }
 
-fn FuelLog.is_latest_closed(self, truck: Str) -> Bool {
+fn FuelLog.look_up_has_closed_latest(self, truck: Str) -> Bool {
+  claim result == @has_closed_latest(truck)
+
   @closed.get(truck) is some(closed) and closed.has_latest
 }
 
@@ -98,7 +102,9 @@ fn FuelLog.note_new_delivery(edit self, truck: Str) {
   if closed.flight_by_start.is_empty() { @closed.swap_remove(truck) }
 }
 
-// The claims on a log are written in terms of these definitions.
+// The claims on a log are written in terms of these definitions. The code asks the first three
+// questions through `look_up_` functions of the same names. Those stay apart from these, so that
+// one slip can't change both the code and its claims.
 
 // The closed flight that had the truck's delivery with this before reading, if any did.
 pub spec fn FuelLog.closed_under(self, truck: Str, start: Litres) -> Text? {
@@ -115,10 +121,11 @@ pub spec fn FuelLog.has_closed_latest(self, truck: Str) -> Bool {
   @closed.has(truck) and @closed[truck].has_latest
 }
 
+// Whether one more new delivery has been counted against the closed one with this before reading.
 spec fn ClosedDeliveries.has_counted(self, earlier: ClosedDeliveries, start: Litres) -> Bool {
-  count = earlier.count_for(start) + 1
+  count = earlier.look_up_recorded_since(start) + 1
   if earlier.flight_by_start.get(start) is some(flight) and count < forget_after {
-    @flight_by_start.get(start) == some(flight) and @count_for(start) == count
+    @flight_by_start.get(start) == some(flight) and @look_up_recorded_since(start) == count
   } else {
     not @flight_by_start.has(start)
   }

@@ -84,7 +84,7 @@ pub fn FuelLog.record(
 
   delivery = Delivery { flight, truck, direction, uplift }
   id = delivery.id()
-  if @closed_flight(id) is some(holder) { fail RecordError.already_recorded(holder) }
+  if @look_up_closed_under(id) is some(holder) { fail RecordError.already_recorded(holder) }
 
   at = @by_id.get(id) else {
     @note_new_delivery(truck)

@@ -36,7 +36,7 @@ pub FuelLog is StandIn {
       invariant identical(log.closed, old saved.closed)
 
       id = delivery.id()
-      if log.by_id.has(id) or log.closed_flight(id) is not none { return none }
+      if log.by_id.has(id) or log.look_up_closed_under(id) is not none { return none }
       log.append(delivery)
     }
 
