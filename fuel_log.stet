@@ -51,12 +51,9 @@ fn FuelLog.deliveries_for(self, flight: Str) -> List<Delivery> {
   positions.map(at => @deliveries[at])
 }
 
-// Whether the listed delivery at this position is the last that the log took from its truck.
+// Whether the listed delivery at this position is the last that the log took from the truck.
 // `latest_by_truck` only knows the truck's last listed one, and a later one may have been closed.
-fn FuelLog.is_latest(self, at: Size) -> Bool {
-  proved require at < @deliveries.size
-
-  truck = @deliveries[at].truck
+fn FuelLog.is_latest(self, truck: Str, at: Size) -> Bool {
   @latest_by_truck.get(truck) == at and not @look_up_has_closed_latest(truck)
 }
 

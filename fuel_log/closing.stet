@@ -106,7 +106,9 @@ fn FuelLog.move_to_closed(edit self, is_closing: pure fn(Str) -> Bool) {
     }
 
     if is_closing(delivery.flight) {
-      rest.remember_closed(delivery, is_latest: @is_latest(at))
+      // `is_latest` would read `@closed`, which would then be copied into `rest` and not moved. The
+      // index is enough here, since a truck whose latest is already closed stays that way.
+      rest.remember_closed(delivery, is_last_listed: @latest_by_truck.get(delivery.truck) == at)
     } else {
       rest.append(delivery)
     }

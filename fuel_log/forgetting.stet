@@ -73,7 +73,7 @@ fn FuelLog.look_up_has_closed_latest(self, truck: Str) -> Bool {
 }
 
 // Keeps a delivery whose flight is closing. No new deliveries have been counted against it yet.
-fn FuelLog.remember_closed(edit self, delivery: Delivery, is_latest: Bool) {
+fn FuelLog.remember_closed(edit self, delivery: Delivery, is_last_listed: Bool) {
   proved require not @by_id.has(delivery.id())
   claim every truck: Text {
     every start: Litres {
@@ -88,7 +88,7 @@ fn FuelLog.remember_closed(edit self, delivery: Delivery, is_latest: Bool) {
   nothing_yet = ClosedDeliveries { flight_by_start: Map(), has_latest: false }
   edit closed = @closed.get_or_insert(delivery.truck, nothing_yet)
   closed.remember(delivery.id().start, delivery.flight)
-  if is_latest { closed.has_latest = true }
+  if is_last_listed { closed.has_latest = true }
 }
 
 // A new delivery does two things to its truck's closed ones. None of them is the truck's latest any

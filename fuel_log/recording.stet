@@ -92,7 +92,7 @@ pub fn FuelLog.record(
   }
 
   holder = @deliveries[at].flight
-  if holder != flight or not @is_latest(at) { fail RecordError.already_recorded(holder) }
+  if holder != flight or not @is_latest(truck, at) { fail RecordError.already_recorded(holder) }
 
   // A delivery only grows, so fewer litres mean a stale reading, or a meter that has restarted.
   if uplift.volume < @deliveries[at].uplift.volume { fail RecordError.already_recorded(holder) }
