@@ -1,4 +1,4 @@
-const usual = Tolerance { percent: 2, minimum: 100 }
+import ./tests/helpers { usual }
 
 test "the tolerance is the larger of the percentage and the minimum" {
   expect usual.allowance(0) == 100

@@ -1,5 +1,5 @@
 // These check a flight in a log, as a dispatch program would.
-import ./fuelling { check_xy1, set_meter, usual, wide_body_log }
+import ./helpers { check_xy1, deliver, usual, wide_body_log }
 import fuel_uplift {
   CheckError, Direction, FlightFigures, FuelLog, Gauges, Litres, Mass, Meter, Reading, Totalizer,
   max_mass,
@@ -10,8 +10,7 @@ with fuel_uplift
 // Returns a log in which T1 moved some fuel of density 800 for XY1.
 fn log_of(litres: Litres, direction: Direction = :into_aircraft) -> FuelLog {
   var log = FuelLog.new()
-  set_meter("T1", 0, litres)
-  log.record("XY1", "T1", direction)
+  deliver(edit log, "XY1", "T1", 0, litres, direction)
   log
 }
 
@@ -75,24 +74,20 @@ test "a defuel with no expected fall gets the fixed minimum" {
 
 test "a metered total of exactly zero isn't a defuel" {
   var log = log_of(10_000)
-  set_meter("T2", 0, 10_000)
-  log.record("XY1", "T2", :out_of_aircraft)
+  deliver(edit log, "XY1", "T2", 0, 10_000, :out_of_aircraft)
   expect check_xy1(log, 30_000, 20_000, required: 20_000).figures()
     is FlightFigures { total_in: 8_000, total_out: 8_000, metered: 0, tolerance: 100, .. }
 
-  set_meter("T2", 0, 10_000.001)
-  log.record("XY1", "T2", :out_of_aircraft)
+  deliver(edit log, "XY1", "T2", 0, 10_000.001, :out_of_aircraft)
   expect check_xy1(log, 30_000, 20_000, required: 20_000).figures()
     is FlightFigures { metered: -0.001, tolerance: 200, .. }
 }
 
 test "a flight's total has its resumed delivery once, its top-up, and no other flight's fuel" {
   var log = log_of(10_000)
-  set_meter("T2", 0, 5_000)
-  log.record("XY2", "T2", :into_aircraft)
+  deliver(edit log, "XY2", "T2", 0, 5_000)
   for (before, after) in [(Litres(0), Litres(10_500)), (10_500, 11_000)] {
-    set_meter("T1", before, after)
-    log.record("XY1", "T1", :into_aircraft)
+    deliver(edit log, "XY1", "T1", before, after)
   }
 
   figures = check_xy1(log, 0, 8_800, required: 8_800).figures()
@@ -114,8 +109,7 @@ test "no delivery is reported ahead of too great a mass" {
 
 test "the expected uplift can be 10^15 kg, and no more" {
   var log = FuelLog.new()
-  set_meter("T1", 0, 5_000)
-  log.record("XY2", "T1", :into_aircraft)
+  deliver(edit log, "XY2", "T1", 0, 5_000)
 
   gauges = Gauges { before: 0, after: 1_000_000_000_000_000 }
   expect log.check_flight("XY2", gauges, usual, gauges.after) is :held(_, [:discrepancy])

@@ -1,6 +1,6 @@
 // These close flights in a log, as a dispatch program would once they've left.
 import fuel_uplift { CheckError, FlightFigures, FuelLog, Gauges, Litres, Meter }
-import ./fuelling { check_xy1, check_xy2, deliver, summary, two_flight_log, usual }
+import ./helpers { check_xy1, check_xy2, deliver, summary, two_flight_log, usual }
 
 with fuel_uplift
 

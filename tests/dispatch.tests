@@ -1,14 +1,13 @@
 // These use the package and its stand-in meter as a dispatch program's tests would.
 import fuel_uplift {
-  Celsius, Density, Fault, Gauges, Litres, Meter, Reading, Tolerance, Totalizer, Volume,
-  check_uplift, read_uplift,
+  Celsius, Density, Fault, Gauges, Litres, Meter, Reading, Totalizer, Volume, check_uplift,
+  read_uplift,
 }
 import sim
 import tasks
+import ./helpers { usual }
 
 with fuel_uplift
-
-const usual = Tolerance { percent: 2, minimum: 100 }
 
 fn outcome_of(truck: Str) -> Text {
   uplift = read_uplift(truck) catch e { return "{e}" }

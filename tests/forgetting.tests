@@ -3,7 +3,7 @@ import bytes
 import codec
 import fuel_uplift { FuelLog, Gauges, Litres, Meter, Volume }
 import json
-import ./fuelling { check_xy1, deliver, summary, usual }
+import ./helpers { check_xy1, deliver, summary, usual }
 
 with fuel_uplift
 

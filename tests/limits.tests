@@ -1,11 +1,10 @@
 // These try the limits on a meter's density and temperature, by each way to get an uplift.
 import fuel_uplift {
-  Celsius, Density, Gauges, Mass, Meter, Reading, Tolerance, Totalizer, check_uplift, read_uplift,
+  Celsius, Density, Gauges, Mass, Meter, Reading, Totalizer, check_uplift, read_uplift,
 }
+import ./helpers { usual }
 
 with fuel_uplift
-
-const usual = Tolerance { percent: 2, minimum: 100 }
 
 // A reading of 10,000 L.
 fn delivery(density: Density, temperature: Celsius) -> Reading {

@@ -1,7 +1,7 @@
 // Runs generated steps on a log and on a plain list that follows the ticket's words, and compares
 // them. The model counts in grams, and shares no code with the package.
 import bytes
-import ./fuelling { set_meter }
+import ./helpers { set_meter }
 import fuel_uplift {
   Delivery, Direction, FuelLog, Gauges, HoldReason, Kilograms, Litres, Mass, Meter, Percent,
   Percentage, RecordError, Tolerance, Volume,

@@ -1,6 +1,6 @@
 // These print results, deliveries and errors whose names hold control characters.
 import fuel_uplift { FuelLog, Gauges, Mass, RecordError }
-import ./fuelling { deliver, usual }
+import ./helpers { deliver, usual }
 
 with fuel_uplift
 

@@ -2,13 +2,9 @@
 import fuel_uplift {
   Direction, FlightFigures, FuelLog, Litres, Meter, Reading, RecordError, Totalizer, read_uplift,
 }
-import ./fuelling { check_xy1, deliver, set_meter }
+import ./helpers { check_xy1, deliver, set_meter, summary }
 
 with fuel_uplift
-
-fn listed(log: FuelLog) -> List<Text> {
-  log.deliveries.map(it => "{it.flight} {it.truck} {it.direction.name} {it.uplift.mass}")
-}
 
 test "recording reads the truck's meter once, and weighs the delivery as read_uplift does" {
   var log = FuelLog.new()
@@ -16,27 +12,23 @@ test "recording reads the truck's meter once, and weighs the delivery as read_up
   log.record("XY1", "T1", :out_of_aircraft, expansion: 0.92)
 
   expect Meter.read.calls.size == 1
-  expect listed(log) == ["XY1 T1 out_of_aircraft 9885.000"]
+  expect summary(log.deliveries) == ["XY1 T1 out 9885.000"]
   expect log.deliveries[0].uplift == read_uplift("T1", expansion: 0.92)
 }
 
 test "a delivery that's recorded twice, or resumed, counts once" {
   var log = FuelLog.new()
-  set_meter("T1", 0, 10_000)
-  for _ in 0..2 { log.record("XY1", "T1", :into_aircraft) }
-  expect listed(log) == ["XY1 T1 into_aircraft 8000.000"]
+  for _ in 0..2 { deliver(edit log, "XY1", "T1", 0, 10_000) }
+  expect summary(log.deliveries) == ["XY1 T1 in 8000.000"]
 
-  set_meter("T1", 0, 10_500)
-  log.record("XY1", "T1", :into_aircraft)
-  expect listed(log) == ["XY1 T1 into_aircraft 8400.000"]
+  deliver(edit log, "XY1", "T1", 0, 10_500)
+  expect summary(log.deliveries) == ["XY1 T1 in 8400.000"]
 
-  set_meter("T1", 10_500, 11_000)
-  log.record("XY1", "T1", :into_aircraft)
-  expect listed(log) == ["XY1 T1 into_aircraft 8400.000", "XY1 T1 into_aircraft 400.000"]
+  deliver(edit log, "XY1", "T1", 10_500, 11_000)
+  expect summary(log.deliveries) == ["XY1 T1 in 8400.000", "XY1 T1 in 400.000"]
 
   earlier = copy log
-  set_meter("T1", 0, 10_500)
-  expect log.record("XY1", "T1", :into_aircraft) fails RecordError.already_recorded("XY1")
+  expect deliver(edit log, "XY1", "T1", 0, 10_500) fails RecordError.already_recorded("XY1")
   expect log == earlier
 }
 
@@ -49,26 +41,21 @@ test "a delivery that's recorded again keeps its place, with its new figures" {
 
   set_meter("T1", 0, 15_000, temperature: 25)
   log.record("XY1", "T1", :out_of_aircraft)
-  expect listed(log) == ["XY1 T1 out_of_aircraft 11889.000", "XY1 T2 into_aircraft 8000.000"]
+  expect summary(log.deliveries) == ["XY1 T1 out 11889.000", "XY1 T2 in 8000.000"]
 }
 
 test "a delivery can't be replaced once its truck has fuelled another flight" {
   var log = FuelLog.new()
-  set_meter("T1", 0, 10_000)
-  log.record("XY1", "T1", :into_aircraft)
-  set_meter("T1", 10_000, 11_000)
-  log.record("XY2", "T1", :into_aircraft)
+  deliver(edit log, "XY1", "T1", 0, 10_000)
+  deliver(edit log, "XY2", "T1", 10_000, 11_000)
 
-  set_meter("T1", 0, 10_000)
-  expect log.record(each("XY1", "XY2"), "T1", :into_aircraft) fails RecordError.already_recorded(
-    "XY1"
-  )
+  flight = each("XY1", "XY2")
+  expect deliver(edit log, flight, "T1", 0, 10_000) fails RecordError.already_recorded("XY1")
 }
 
 test "one delivery can't be recorded for two flights" {
   var log = FuelLog.new()
-  set_meter("T1", 0, 10_000)
-  log.record("XY1", "T1", :into_aircraft)
+  deliver(edit log, "XY1", "T1", 0, 10_000)
   earlier = copy log
 
   direction = each(Direction.all)
@@ -77,17 +64,13 @@ test "one delivery can't be recorded for two flights" {
   expect log.record("XY2", "T1", direction) fails RecordError.already_recorded("XY1")
   expect log == earlier
 
-  set_meter("T2", 0, 10_000)
-  log.record("XY2", "T2", :into_aircraft)
-  expect listed(log) == ["XY1 T1 into_aircraft 8000.000", "XY2 T2 into_aircraft 8000.000"]
+  deliver(edit log, "XY2", "T2", 0, 10_000)
+  expect summary(log.deliveries) == ["XY1 T1 in 8000.000", "XY2 T2 in 8000.000"]
 }
 
 test "names are compared exactly" {
   var log = FuelLog.new()
-  for truck in ["T1", "t1", "T1 ", ""] {
-    set_meter(truck, 0, 10_000)
-    log.record("XY1", truck, :into_aircraft)
-  }
+  for truck in ["T1", "t1", "T1 ", ""] { deliver(edit log, "XY1", truck, 0, 10_000) }
 
   expect log.deliveries.size == 4
   expect log.record(
@@ -106,30 +89,26 @@ test "a meter's error, or a delivery of no litres, leaves the log empty" {
 
   expect log.record("XY1", "T1", :into_aircraft) fails :unreachable
   expect log.record("XY1", "T1", :into_aircraft) fails :impossible_fuel(light)
-  set_meter("T1", 0, 0)
-  expect log.record("XY1", "T1", :into_aircraft) fails :no_litres
+  expect deliver(edit log, "XY1", "T1", 0, 0) fails :no_litres
   expect log == FuelLog.new()
 
-  set_meter("T1", 0, 5_000)
-  log.record("XY2", "T1", :into_aircraft)
-  expect listed(log) == ["XY2 T1 into_aircraft 4000.000"]
+  deliver(edit log, "XY2", "T1", 0, 5_000)
+  expect summary(log.deliveries) == ["XY2 T1 in 4000.000"]
 }
 
 test "no litres is reported ahead of a delivery that the log has, and doesn't replace it" {
   var log = FuelLog.new()
-  set_meter("T1", 0, 10_000)
-  log.record("XY1", "T1", :into_aircraft)
+  deliver(edit log, "XY1", "T1", 0, 10_000)
 
-  set_meter("T1", 0, 0)
-  expect log.record(each("XY1", "XY2"), "T1", :into_aircraft) fails :no_litres
-  expect listed(log) == ["XY1 T1 into_aircraft 8000.000"]
+  expect deliver(edit log, each("XY1", "XY2"), "T1", 0, 0) fails :no_litres
+  expect summary(log.deliveries) == ["XY1 T1 in 8000.000"]
 }
 
 test "a delivery of some litres is recorded even if it weighs nothing" {
   var log = FuelLog.new()
   set_meter("T1", 0, 0.001, temperature: 16)
   log.record("XY1", "T1", :into_aircraft, expansion: 799)
-  expect listed(log) == ["XY1 T1 into_aircraft 0.000"]
+  expect summary(log.deliveries) == ["XY1 T1 in 0.000"]
 }
 
 test "a totalizer that comes round to exactly an earlier start is taken for the same delivery" {
@@ -176,14 +155,14 @@ test "a stale reading doesn't clear a flight that should be held" {
   // It's the litres that mustn't fall, and these weigh less.
   set_meter("T1", 0, 10_500, temperature: 25)
   log.record("XY1", "T1", :out_of_aircraft)
-  expect listed(log) == ["XY1 T1 out_of_aircraft 8322.300"]
+  expect summary(log.deliveries) == ["XY1 T1 out 8322.300"]
 }
 
 test "a delivery that's resumed through a rollover has more litres, with a lower after reading" {
   var log = FuelLog.new()
   deliver(edit log, "XY1", "T1", 995_000, 999_000)
   deliver(edit log, "XY1", "T1", 995_000, 1_000)
-  expect listed(log) == ["XY1 T1 into_aircraft 4800.000"]
+  expect summary(log.deliveries) == ["XY1 T1 in 4800.000"]
   expect deliver(edit log, "XY1", "T1", 995_000, 999_000) fails :already_recorded("XY1")
 }
 
@@ -198,7 +177,7 @@ test "a recording that's retried after the truck has pumped again takes the late
 
   Meter.pump("T1", 10_100)
   log.record("XY1", "T1", :into_aircraft)
-  expect listed(log) == ["XY1 T1 into_aircraft 8080.000"]
+  expect summary(log.deliveries) == ["XY1 T1 in 8080.000"]
   expect log.record("XY2", "T1", :into_aircraft) fails :already_recorded("XY1")
 }
 
@@ -207,16 +186,16 @@ test "recording again with no expansion takes jet fuel's" {
   totalizer = Totalizer { before: 0, after: 10_000, range: 1_000_000 }
   Meter.set_reading("T1", Reading { totalizer, density: 720, temperature: 35 })
   log.record("XY1", "T1", :into_aircraft, expansion: 0.92)
-  expect listed(log) == ["XY1 T1 into_aircraft 7016.000"]
+  expect summary(log.deliveries) == ["XY1 T1 in 7016.000"]
 
   log.record("XY1", "T1", :into_aircraft)
-  expect listed(log) == ["XY1 T1 into_aircraft 7052.000"]
+  expect summary(log.deliveries) == ["XY1 T1 in 7052.000"]
 }
 
 test "a totalizer that runs backwards in a defuel is taken for a rollover, and holds the flight" {
   var log = FuelLog.new()
   deliver(edit log, "XY1", "T1", 10_000, 8_750, :out_of_aircraft)
-  expect listed(log) == ["XY1 T1 out_of_aircraft 799000.000"]
+  expect summary(log.deliveries) == ["XY1 T1 out 799000.000"]
   expect check_xy1(log, 10_000, 9_000, required: 9_000)
     is :held(FlightFigures { difference: -798_000, tolerance: 100, .. }, [:discrepancy])
 }
@@ -225,7 +204,7 @@ test "readings that overlap but start differently are two deliveries" {
   var log = FuelLog.new()
   deliver(edit log, "XY1", "T1", 0, 10_500)
   deliver(edit log, "XY1", "T1", 10_000, 11_000)
-  expect listed(log) == ["XY1 T1 into_aircraft 8400.000", "XY1 T1 into_aircraft 800.000"]
+  expect summary(log.deliveries) == ["XY1 T1 in 8400.000", "XY1 T1 in 800.000"]
   expect check_xy1(log, 0, 8_800, required: 8_800)
     is :held(FlightFigures { difference: 400, tolerance: 176, .. }, [:discrepancy])
 }

@@ -6,9 +6,7 @@ import fuel_uplift {
   Totalizer,
 }
 import json { Json }
-import ./fuelling {
-  check_xy1, check_xy2, deliver, set_meter, summary, two_flight_log, usual, wide_body_log,
-}
+import ./helpers { check_xy1, check_xy2, deliver, summary, two_flight_log, usual, wide_body_log }
 
 with fuel_uplift
 
@@ -37,13 +35,11 @@ test "a log that's read back gives the same result, and still counts each delive
 // The totalizer has wrapped, so the latest delivery isn't the one that starts highest.
 test "a log that's read back knows each truck's latest delivery" {
   var original = wide_body_log()
-  set_meter("T1", 55_000, 56_000)
-  original.record("XY2", "T1", :out_of_aircraft)
+  deliver(edit original, "XY2", "T1", 55_000, 56_000, :out_of_aircraft)
 
   var log = read_back(original)
   log.record("XY2", "T1", :out_of_aircraft)
-  set_meter("T1", 995_000, 55_000)
-  expect log.record("XY1", "T1", :into_aircraft) fails :already_recorded("XY1")
+  expect deliver(edit log, "XY1", "T1", 995_000, 55_000) fails :already_recorded("XY1")
   expect log == original
 }
 

@@ -1,4 +1,4 @@
-// Helpers for the tests of a fuel log.
+// Helpers that several test files share. There are no tests here.
 import fuel_uplift {
   Celsius, Clearance, Delivery, Direction, FuelLog, Gauges, Litres, Mass, Meter, Reading, Tolerance,
   Totalizer,
