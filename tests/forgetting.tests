@@ -1,9 +1,8 @@
 // These run a log for long enough that its trucks' totalizers come round.
-import bytes
-import codec
 import fuel_uplift { FuelLog, Gauges, Litres, Meter, Volume }
 import json
 import ./helpers { check_xy1, deliver, summary, usual }
+import ./saving_helpers { Format, Save, load_log, read_back, save }
 
 with fuel_uplift
 
@@ -46,46 +45,41 @@ fn deliver_thousands(edit log: FuelLog, flight: Str, truck: Str, from: Int, coun
   }
 }
 
-type Saving = not_saved | as_json | as_bytes
-
-fn read_back(edit log: FuelLog, saving: Saving) {
-  match saving {
-    :not_saved => {}
-    :as_json => log = json.decode<FuelLog>(json.encode(log))
-    :as_bytes => log = bytes.try_decode<FuelLog>(bytes.encode(log)) else panic("it was saved")
-  }
+// With no format, the log is never saved.
+fn maybe_restart(edit log: FuelLog, saving: Format?) {
+  if saving is some(format) { log = read_back(log, format) }
 }
 
 test "only the truck's own new deliveries count towards forgetting, however the log is saved" {
-  saving = each(Saving.all)
+  saving = each<Format?>(none, :as_json, :as_bytes)
   var log = FuelLog.new()
   deliver(edit log, "XY1", "T1", 0, 10_000)
-  read_back(edit log, saving)
+  maybe_restart(edit log, saving)
   _ = log.close_flight("XY1")
-  read_back(edit log, saving)
+  maybe_restart(edit log, saving)
 
   for from in [10_000, 11_000, 12_000, 13_000, 13_000] {
     deliver_thousands(edit log, "XY2", "T1", from, count: 1)
-    read_back(edit log, saving)
+    maybe_restart(edit log, saving)
   }
 
   Meter.fail_next("T1", :unreachable)
   expect log.record("XY2", "T1", :into_aircraft) fails :unreachable
-  read_back(edit log, saving)
+  maybe_restart(edit log, saving)
   for n in 0..5 {
     deliver_thousands(edit log, "XY2", "T2", from: 1_000 * n, count: 1)
-    read_back(edit log, saving)
+    maybe_restart(edit log, saving)
   }
 
   for _ in 0..6 {
     expect deliver(edit log, "XY3", "T1", 0, 10_000) fails :already_recorded("XY1")
-    read_back(edit log, saving)
+    maybe_restart(edit log, saving)
   }
 
   deliver(edit log, "XY2", "T1", 14_000, 15_000)
-  read_back(edit log, saving)
+  maybe_restart(edit log, saving)
   deliver(edit log, "XY3", "T1", 0, 10_000)
-  read_back(edit log, saving)
+  maybe_restart(edit log, saving)
   expect summary(log.deliveries.filter(it => it.flight == "XY3")) == ["XY3 T1 in 8000.000"]
   expect deliver(edit log, "XY4", "T1", 0, 10_000) fails :already_recorded("XY3")
 }
@@ -158,24 +152,18 @@ test "a saved log holds nothing of a delivery that was forgotten" {
   deliver_thousands(edit log, "XY2", "T1", from: 10_000, count: 5)
   deliver_thousands(edit never_had_it, "XY2", "T1", from: 10_000, count: 5)
 
-  expect json.encode(log) == json.encode(never_had_it)
-  expect bytes.encode(log) == bytes.encode(never_had_it)
+  expect save(log) == save(never_had_it)
 }
 
 // The last version that kept closed deliveries for good wrote these, after closing XY1 and XY2.
-const two_closed_json = `{"deliveries":[],"closed":{"T1":{`
-  + `"flight_by_start":[[0.000,"XY1"],[10000.000,"XY2"]],"has_latest":true}}}`
-
-const two_closed_bytes = "82fa872bbb6062425431824956fb68016400435859311a80969843585932"
+const two_closed_from_before_forgetting = Save {
+  json: `{"deliveries":[],"closed":{"T1":{`
+    + `"flight_by_start":[[0.000,"XY1"],[10000.000,"XY2"]],"has_latest":true}}}`,
+  hex: "82fa872bbb6062425431824956fb68016400435859311a80969843585932",
+}
 
 test "the counts start at zero in a log that was saved without them" {
-  restored = if each(true, false) {
-    json.try_decode<FuelLog>(two_closed_json)
-  } else {
-    bytes.try_decode<FuelLog>(codec.from_hex(two_closed_bytes) else panic("that's hex"))
-  }
-
-  var log = restored else panic("a log that was saved reads back")
+  var log = load_log(two_closed_from_before_forgetting, each(Format.all))
   deliver_thousands(edit log, "XY3", "T1", from: 20_000, count: 4)
   expect deliver(edit log, "XY9", "T1", 0, 10_000) fails :already_recorded("XY1")
   expect deliver(edit log, "XY9", "T1", 10_000, 20_000) fails :already_recorded("XY2")
@@ -187,12 +175,13 @@ test "the counts start at zero in a log that was saved without them" {
 }
 
 // The first version that forgot closed deliveries wrote these, for the log in the next test.
-const counted_json = `{"deliveries":[],"closed":{"T1":{`
-  + `"flight_by_start":[[0.000,"XY1"],[10000.000,"XY2"],[11000.000,"XY2"],[12000.000,"XY2"]],`
-  + `"count_by_start":[[0.000,3]],"has_latest":true}}}`
-
-const counted_bytes = "82fa872bbb6062425431834956fb683b72016800435859311a809698435859321ac0d8a743"
-  + "5859321a001bb743585932620003"
+const counts_from_first_forgetting_version = Save {
+  json: `{"deliveries":[],"closed":{"T1":{`
+    + `"flight_by_start":[[0.000,"XY1"],[10000.000,"XY2"],[11000.000,"XY2"],[12000.000,"XY2"]],`
+    + `"count_by_start":[[0.000,3]],"has_latest":true}}}`,
+  hex: "82fa872bbb6062425431834956fb683b72016800435859311a809698435859321ac0d8a7435859321a001bb7"
+    + "43585932620003",
+}
 
 test "a log with counts saves exactly as it did, and carries on from them" {
   var original = FuelLog.new()
@@ -200,16 +189,9 @@ test "a log with counts saves exactly as it did, and carries on from them" {
   _ = original.close_flight("XY1")
   deliver_thousands(edit original, "XY2", "T1", from: 10_000, count: 3)
   _ = original.close_flight("XY2")
-  expect json.encode(original) == counted_json
-    and codec.hex(bytes.encode(original)) == counted_bytes
+  expect save(original) == counts_from_first_forgetting_version
 
-  restored = if each(true, false) {
-    json.try_decode<FuelLog>(counted_json)
-  } else {
-    bytes.try_decode<FuelLog>(codec.from_hex(counted_bytes) else panic("that's hex"))
-  }
-
-  var log = restored else panic("a log that was saved reads back")
+  var log = load_log(counts_from_first_forgetting_version, each(Format.all))
   expect log == original
   deliver(edit log, "XY3", "T1", 13_000, 14_000)
   expect deliver(edit log, "XY9", "T1", 0, 10_000) fails :already_recorded("XY1")

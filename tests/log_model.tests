@@ -1,12 +1,13 @@
 // Runs generated steps on a log and on a plain list that follows the ticket's words, and compares
 // them. The model counts in grams, and shares no code with the package.
 import bytes
-import ./helpers { set_meter }
 import fuel_uplift {
   Delivery, Direction, FuelLog, Gauges, HoldReason, Kilograms, Litres, Mass, Meter, Percent,
   Percentage, RecordError, Tolerance, Volume,
 }
 import json { Json }
+import ./helpers { set_meter }
+import ./saving_helpers { read_back }
 
 with fuel_uplift
 
@@ -180,9 +181,8 @@ test "a log agrees with a plain list, however often it's saved" (steps: List<Ste
       }
       :close(flight) => expect_same_closing(edit log, edit model, flight)
       :close_many(flights) => expect_same_closings(edit log, edit model, flights)
-      :save_as_json => log = json.decode<FuelLog>(json.encode(log))
-      :save_as_bytes =>
-        log = bytes.try_decode<FuelLog>(bytes.encode(log)) else panic("it was saved")
+      :save_as_json => log = read_back(log, :as_json)
+      :save_as_bytes => log = read_back(log, :as_bytes)
     }
 
     expect_same_list(log.deliveries, open_entries(model))

@@ -1,29 +1,15 @@
 // These save a log and read it back, as a dispatch program that restarts would.
 import bytes { Bytes }
-import codec
-import fuel_uplift {
-  Direction, Expansion, FlightFigures, FuelLog, Kilograms, Litres, Density, Meter, Reading,
-  Totalizer,
-}
+import fuel_uplift { Direction, FlightFigures, FuelLog, Litres, Meter, Reading, Totalizer }
 import json { Json }
-import ./helpers { check_xy1, check_xy2, deliver, summary, two_flight_log, usual, wide_body_log }
+import ./helpers { check_xy1, check_xy2, deliver, summary, two_flight_log, wide_body_log }
+import ./saving_helpers { Format, RawUplift, Save, complaint, load_log, read_back }
 
 with fuel_uplift
 
-// Tries both formats.
-fn read_back(log: FuelLog) -> FuelLog {
-  restored = if each(true, false) {
-    json.try_decode<FuelLog>(json.encode(log))
-  } else {
-    bytes.try_decode<FuelLog>(bytes.encode(log))
-  }
-
-  restored else panic("a log that was saved reads back")
-}
-
 test "a log that's read back gives the same result, and still counts each delivery once" {
   original = wide_body_log()
-  var log = read_back(original)
+  var log = read_back(original, each(Format.all))
   expect log == original
   expect check_xy1(log, 8_000, 96_000, 96_000) == check_xy1(original, 8_000, 96_000, 96_000)
 
@@ -37,13 +23,15 @@ test "a log that's read back knows each truck's latest delivery" {
   var original = wide_body_log()
   deliver(edit original, "XY2", "T1", 55_000, 56_000, :out_of_aircraft)
 
-  var log = read_back(original)
+  var log = read_back(original, each(Format.all))
   log.record("XY2", "T1", :out_of_aircraft)
   expect deliver(edit log, "XY1", "T1", 995_000, 55_000) fails :already_recorded("XY1")
   expect log == original
 }
 
-test "an empty log reads back" { expect read_back(FuelLog.new()) == FuelLog.new() }
+test "an empty log reads back" {
+  expect read_back(FuelLog.new(), each(Format.all)) == FuelLog.new()
+}
 
 test "a log is smaller once a flight is closed, and reads back without that flight" {
   var original = two_flight_log()
@@ -51,7 +39,7 @@ test "a log is smaller once a flight is closed, and reads back without that flig
   expect json.encode(original).size < json.encode(two_flight_log()).size
   expect bytes.encode(original).size < bytes.encode(two_flight_log()).size
 
-  var log = read_back(original)
+  var log = read_back(original, each(Format.all))
   expect log == original and summary(log.deliveries) == ["XY2 T2 in 4000.000"]
   expect check_xy2(log) == check_xy2(two_flight_log())
   expect check_xy1(log, 0, 7_000, 7_000) fails :no_delivery
@@ -90,62 +78,56 @@ test "a log that's read back knows whether a truck's latest delivery was closed"
   deliver(edit original, "XY2", "T1", 10_000, 11_000)
   _ = original.close_flight("XY1")
 
-  var log = read_back(original)
+  var log = read_back(original, each(Format.all))
   expect deliver(edit log, "XY2", "T2", 0, 6_000) fails :already_recorded("XY2")
   deliver(edit log, "XY2", "T1", 10_000, 12_000)
   expect summary(log.deliveries) == ["XY2 T2 in 4000.000", "XY2 T1 in 1600.000"]
 }
 
 // The first version with a log wrote these for the wide-body.
-const saved_json = `{"deliveries":[{"flight":"XY1","truck":"T1","direction":"into_aircraft",`
-  + `"uplift":{"reading":{"totalizer":{"before":995000.000,"after":55000.000,"range":1000000.000},`
-  + `"density":800.000,"temperature":15.00},`
-  + `"expansion":0.740,"volume":60000.000,"density":800.000,"mass":48000.000}},`
-  + `{"flight":"XY1","truck":"T2","direction":"into_aircraft",`
-  + `"uplift":{"reading":{"totalizer":{"before":0.000,"after":50000.000,"range":1000000.000},`
-  + `"density":800.000,"temperature":25.00},`
-  + `"expansion":0.740,"volume":50000.000,"density":792.600,"mass":39630.000}}]}`
-
-const saved_bytes = "81fa87a204890207188a482a5b43585931c0c8db425431856f472277c579f2a8a6e71b0087"
-  + "93031a00350c83c740227761b419dc051a00350c83a7667bc70ef61bc03b47031bc07e4e3b1b00ca9a3b19e4021b"
-  + "006cdc0243585931c0c8db425432856f472277c579f2a8a6e71b80f0fa021a18180c83c740227761b419c4091a00"
-  + "350c83a7667bc70ef61b80f0fa02001b00ca9a3b19e4021bb0b45c02"
+const wide_body_from_first_log_version = Save {
+  json: `{"deliveries":[{"flight":"XY1","truck":"T1","direction":"into_aircraft",`
+    + `"uplift":{"reading":{"totalizer":{"before":995000.000,"after":55000.000,`
+    + `"range":1000000.000},"density":800.000,"temperature":15.00},`
+    + `"expansion":0.740,"volume":60000.000,"density":800.000,"mass":48000.000}},`
+    + `{"flight":"XY1","truck":"T2","direction":"into_aircraft",`
+    + `"uplift":{"reading":{"totalizer":{"before":0.000,"after":50000.000,"range":1000000.000},`
+    + `"density":800.000,"temperature":25.00},`
+    + `"expansion":0.740,"volume":50000.000,"density":792.600,"mass":39630.000}}]}`,
+  hex: "81fa87a204890207188a482a5b43585931c0c8db425431856f472277c579f2a8a6e71b008793031a00350c83"
+    + "c740227761b419dc051a00350c83a7667bc70ef61bc03b47031bc07e4e3b1b00ca9a3b19e4021b006cdc0243"
+    + "585931c0c8db425432856f472277c579f2a8a6e71b80f0fa021a18180c83c740227761b419c4091a00350c83"
+    + "a7667bc70ef61b80f0fa02001b00ca9a3b19e4021bb0b45c02",
+}
 
 test "a log that was saved earlier reads back" {
-  expect json.decode<FuelLog>(saved_json) == wide_body_log()
-  expect bytes.try_decode<FuelLog>(codec.from_hex(saved_bytes) else panic("that's hex"))
-    == wide_body_log()
+  expect load_log(wide_body_from_first_log_version, each(Format.all)) == wide_body_log()
 }
 
 // The last version that couldn't close a flight wrote these for `two_flight_log`.
-const two_flights_json = `{"deliveries":[`
-  + `{"flight":"XY1","truck":"T1","direction":"into_aircraft",`
-  + `"uplift":{"reading":{"totalizer":{"before":0.000,"after":10000.000,"range":1000000.000},`
-  + `"density":800.000,"temperature":15.00},`
-  + `"expansion":0.740,"volume":10000.000,"density":800.000,"mass":8000.000}},`
-  + `{"flight":"XY2","truck":"T2","direction":"into_aircraft",`
-  + `"uplift":{"reading":{"totalizer":{"before":0.000,"after":5000.000,"range":1000000.000},`
-  + `"density":800.000,"temperature":15.00},`
-  + `"expansion":0.740,"volume":5000.000,"density":800.000,"mass":4000.000}},`
-  + `{"flight":"XY1","truck":"T3","direction":"out_of_aircraft",`
-  + `"uplift":{"reading":{"totalizer":{"before":0.000,"after":1250.000,"range":1000000.000},`
-  + `"density":800.000,"temperature":15.00},`
-  + `"expansion":0.740,"volume":1250.000,"density":800.000,"mass":1000.000}}]}`
-
-const two_flights_bytes = "81fa87a304890207188a482a5b43585931c0c8db425431856f472277c579f2a8a6e71a"
-  + "8096981a00350c83c740227761b419dc051a00350c83a7667bc70ef61a809698001b00ca9a3b19e4021a00127a43"
-  + "585932c0c8db425432856f472277c579f2a8a6e71a404b4c1a00350c83c740227761b419dc051a00350c83a7667b"
-  + "c70ef61a404b4c001b00ca9a3b19e4021a00093d43585931c050c9425433856f472277c579f2a8a6e71ad012131a"
-  + "00350c83c740227761b419dc051a00350c83a7667bc70ef61ad01213001b00ca9a3b19e4021a40420f"
+const two_flights_from_before_closing = Save {
+  json: `{"deliveries":[`
+    + `{"flight":"XY1","truck":"T1","direction":"into_aircraft",`
+    + `"uplift":{"reading":{"totalizer":{"before":0.000,"after":10000.000,"range":1000000.000},`
+    + `"density":800.000,"temperature":15.00},`
+    + `"expansion":0.740,"volume":10000.000,"density":800.000,"mass":8000.000}},`
+    + `{"flight":"XY2","truck":"T2","direction":"into_aircraft",`
+    + `"uplift":{"reading":{"totalizer":{"before":0.000,"after":5000.000,"range":1000000.000},`
+    + `"density":800.000,"temperature":15.00},`
+    + `"expansion":0.740,"volume":5000.000,"density":800.000,"mass":4000.000}},`
+    + `{"flight":"XY1","truck":"T3","direction":"out_of_aircraft",`
+    + `"uplift":{"reading":{"totalizer":{"before":0.000,"after":1250.000,"range":1000000.000},`
+    + `"density":800.000,"temperature":15.00},`
+    + `"expansion":0.740,"volume":1250.000,"density":800.000,"mass":1000.000}}]}`,
+  hex: "81fa87a304890207188a482a5b43585931c0c8db425431856f472277c579f2a8a6e71a8096981a00350c83c7"
+    + "40227761b419dc051a00350c83a7667bc70ef61a809698001b00ca9a3b19e4021a00127a43585932c0c8db42"
+    + "5432856f472277c579f2a8a6e71a404b4c1a00350c83c740227761b419dc051a00350c83a7667bc70ef61a40"
+    + "4b4c001b00ca9a3b19e4021a00093d43585931c050c9425433856f472277c579f2a8a6e71ad012131a00350c"
+    + "83c740227761b419dc051a00350c83a7667bc70ef61ad01213001b00ca9a3b19e4021a40420f",
+}
 
 test "a flight can be closed in a log that was saved before closing was added" {
-  restored = if each(true, false) {
-    json.try_decode<FuelLog>(two_flights_json)
-  } else {
-    bytes.try_decode<FuelLog>(codec.from_hex(two_flights_bytes) else panic("that's hex"))
-  }
-
-  var log = restored else panic("a log that was saved reads back")
+  var log = load_log(two_flights_from_before_closing, each(Format.all))
   expect log == two_flight_log()
   xy2 = check_xy2(log)
   expect xy2 is :cleared(FlightFigures { metered: 4_000, tolerance: 100, .. })
@@ -164,27 +146,14 @@ test "a file with no list of deliveries isn't taken for an empty log" {
 data RawLog is Json, Bytes { deliveries: List<RawDelivery> }
 data RawDelivery { flight: Text, truck: Text, direction: Direction, uplift: RawUplift }
 
-data RawUplift {
-  reading: Reading,
-  expansion: Expansion,
-  volume: Litres,
-  density: Density,
-  mass: Kilograms,
-}
-
 // Expects both formats to refuse the wide-body's log after this edit, and only after it.
 fn expect_refused(why: Str, change: fn(edit List<RawDelivery>)) {
-  var raw = json.decode<RawLog>(saved_json)
+  var raw = json.decode<RawLog>(json.encode(wide_body_log()))
   expect bytes.try_decode<FuelLog>(bytes.encode(raw)) == wide_body_log()
 
   change(edit raw.deliveries)
   expect bytes.try_decode<FuelLog>(bytes.encode(raw)) is none
-  expect complaint(json.encode(raw)).contains(why)
-}
-
-fn complaint(saved: Str) -> Text {
-  _ = json.decode<FuelLog>(saved) catch e { return "{e}" }
-  "no complaint"
+  expect complaint<FuelLog>(json.encode(raw)).contains(why)
 }
 
 // Recording it again for XY1 would have replaced it, but a saved log never holds both.
@@ -244,10 +213,10 @@ test "a saved log is refused if a delivery is both listed and closed" {
   var raw = json.decode<RawClosedLog>(json.encode(log))
   expect bytes.try_decode<FuelLog>(bytes.encode(raw)) == log
 
-  delivery = json.decode<RawLog>(saved_json).deliveries[each(0, 1)]
+  delivery = json.decode<RawLog>(json.encode(wide_body_log())).deliveries[each(0, 1)]
   raw.deliveries.push(RawDelivery { ..delivery, flight: each("XY1", "XY2") })
   expect bytes.try_decode<FuelLog>(bytes.encode(raw)) is none
-  expect complaint(json.encode(raw)).contains("must hold each delivery once")
+  expect complaint<FuelLog>(json.encode(raw)).contains("must hold each delivery once")
 }
 
 test "a saved log is refused if it has a count that no log keeps" {
