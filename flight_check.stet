@@ -128,6 +128,7 @@ pub fn FuelLog.check_flight(
   spec base = if grams_in < grams_out { -grams_expected } else { grams_expected }
   spec allowed = max((base * tolerance.percent.units).floor_div(100_000), tolerance.minimum.units)
 
+  // This is 10^15 kg in grams. It's written out so that a slip in `max_mass` fails the proof.
   claim if own.is_empty() {
     fails :no_delivery
   } else if max(max(grams_in, grams_out), grams_expected) > 1_000_000_000_000_000_000 {

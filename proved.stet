@@ -92,15 +92,20 @@ pub proof fn a_log_is_rebuilt_from_its_stand_in(log: FuelLog) {
     }
 }
 
-fn checked(
+// A check's result or its error, as a value that claims can match and compare.
+type Outcome = result(Clearance) | error(CheckError)
+
+fn outcome(
   log: FuelLog,
   flight: Str,
   gauges: Gauges,
   tolerance: Tolerance,
   required: Mass,
   burned: Mass,
-) -> Clearance? {
-  log.check_flight(flight, gauges, tolerance, required, burned) catch _ { return none }
+) -> Outcome {
+  :result(log.check_flight(flight, gauges, tolerance, required, burned) catch e {
+    return :error(e)
+  })
 }
 
 // Whatever the meters say, however wide the tolerance is, and whatever was burned.
@@ -112,7 +117,7 @@ pub proof fn no_flight_is_cleared_without_its_fuel(
   required: Mass,
   burned: Mass,
 ) {
-  claim if checked(log, flight, gauges, tolerance, required, burned) is some(:cleared(_)) {
+  claim if outcome(log, flight, gauges, tolerance, required, burned) is :result(:cleared(_)) {
     gauges.after >= required
   }
 }
@@ -128,29 +133,14 @@ pub proof fn one_delivery_never_clears_two_flights(
 ) {
   require first != second
 
-  claim if checked(log, first, gauges, tolerance, required, burned) is some(a)
-      and checked(log, second, gauges, tolerance, required, burned) is some(b) {
+  claim if outcome(log, first, gauges, tolerance, required, burned) is :result(a)
+      and outcome(log, second, gauges, tolerance, required, burned) is :result(b) {
     every delivery in a.figures().deliveries {
       every other in b.figures().deliveries {
         not other.is_known_by(delivery.truck, delivery.uplift.reading)
       }
     }
   }
-}
-
-type Outcome = result(Clearance) | error(CheckError)
-
-fn outcome(
-  log: FuelLog,
-  flight: Str,
-  gauges: Gauges,
-  tolerance: Tolerance,
-  required: Mass,
-  burned: Mass,
-) -> Outcome {
-  :result(log.check_flight(flight, gauges, tolerance, required, burned) catch e {
-    return :error(e)
-  })
 }
 
 proof fn another_flight_keeps_its_deliveries(deliveries: [Delivery], closed: Str, other: Str) {
@@ -183,31 +173,10 @@ pub fn closing_never_changes_another_flights_result(
   outcome(log, other, gauges, tolerance, required, burned) == before
 }
 
-// Whatever the meter says next, and even if the next flight has the same name.
-pub fn archived_fuel_is_refused_next_time(
-  edit log: FuelLog,
-  closed: Str,
-  next: Str,
-  truck: Str,
-  direction: Direction,
-  expansion: Expansion,
-) -> ProofOnly<Bool> {
-  claim result
-
-  archive = log.close_flight(closed) catch _ { return proof_only(true) }
-  log.record(next, truck, direction, expansion) catch _ {}
-  proof_only(
-    every archived in archive {
-      every listed in log.deliveries {
-        not listed.is_known_by(archived.truck, archived.uplift.reading)
-      }
-    }
-  )
-}
-
 pub type Call = record(Text, Text, Direction, Expansion) | close(Text) | close_many(List<Text>)
 
-// Whatever is recorded and closed next, and whatever the meters say.
+// Whatever is recorded and closed next, even for a flight of the same name, and whatever the meters
+// say. The five is written out so that a slip in `forget_after` can't change this too.
 pub fn archived_fuel_only_counts_again_after_five_more(
   edit log: FuelLog,
   closed: Str,

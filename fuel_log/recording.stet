@@ -60,7 +60,8 @@ pub fn FuelLog.record(
     }
   }
 
-  // Only a new delivery from its own truck counts towards forgetting a closed one.
+  // Only a new delivery from its own truck counts towards forgetting a closed one. This says 5, and
+  // not `forget_after`, so that a slip in that constant fails the proof.
   claim every other: Text {
     is_added_to = other == truck and @deliveries.size > earlier.size
     every start: Litres {
