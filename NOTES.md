@@ -30,5 +30,5 @@ None.
 - A new delivery counts towards forgetting whatever its flight or direction, and even if it's a forgotten one that the link repeats.
 - Any text is a name for a flight or a truck, even an empty one.
 - A name that spells out `<U+000A>` prints just like one that holds a line feed. A mark that changes the direction of text is printed as it is.
-- A saved uplift that names no expansion is read as jet fuel, and is refused if its figures don't fit that. Its owner can read it into a record of `reading`, `volume`, `density` and `mass`, and call `reading.uplift(expansion)`, as tests/saved.tests does.
+- A saved uplift that names no expansion is read as jet fuel, and is refused if its figures don't fit that. Its owner can read it into a record of `reading`, `volume`, `density` and `mass`, and call `reading.uplift(expansion)`, as tests/saved_uplift.tests does.
 - If the stand-in's last reading was outside its range, the next delivery starts there and is refused, but it ends inside the range.

@@ -1,9 +1,9 @@
 // These check a flight in a log, as a dispatch program would.
-import ./helpers { check_xy1, deliver, usual, wide_body_log }
 import fuel_uplift {
-  CheckError, Direction, FlightFigures, FuelLog, Gauges, Litres, Mass, Meter, Reading, Totalizer,
-  max_mass,
+  CheckError, Direction, FlightFigures, FuelLog, Gauges, HoldReason, Kilograms, Litres, Mass, Meter,
+  Percent, Percentage, Reading, Tolerance, Totalizer, Volume, max_mass,
 }
+import ./helpers { check_xy1, deliver, usual, wide_body_log }
 
 with fuel_uplift
 
@@ -178,4 +178,49 @@ test "a held flight prints every reason first" {
 
   expect "{check_xy1(log, 30_000, 20_000, required: 19_000)}".lines()[0]
     == "XY1 HELD: 1000.000 kg over the required fuel"
+}
+
+fn grams(count: Int) -> Mass { Mass(Kilograms.units(count)) }
+
+// Each figure is a few grams, so that this can try every one, and reaches every tie.
+test "a check agrees with plain arithmetic on all small figures" {
+  pumped = each(1, 3)
+  drained = each(0, 1, 3, 5)
+  percent = each(0, 50, 100)
+  minimum = each(0, 1)
+
+  // A millilitre of this fuel weighs a gram.
+  var log = FuelLog.new()
+  for (truck, count, direction) in [
+    ("T1", pumped, Direction.into_aircraft),
+    ("T2", drained, Direction.out_of_aircraft),
+  ] {
+    Meter.add_truck(truck, density: 1_000)
+    Meter.pump(truck, Volume(Litres.units(count)))
+    if count > 0 { log.record("XY1", truck, direction) }
+  }
+
+  tolerance = Tolerance { percent: Percent(Percentage(percent)), minimum: grams(minimum) }
+  for after in 0..10 {
+    for required in 0..10 {
+      for burned in 0..3 {
+        metered = pumped - drained
+        expected = after - 5 + burned
+        base = if metered < 0 { -expected } else { expected }
+        allowed = max((base * percent).floor_div(100), minimum)
+
+        var reasons = List<HoldReason>()
+        if (metered - expected).abs() > allowed { reasons.push(:discrepancy) }
+        if after < required { reasons.push(:short(grams(required - after))) }
+        if after > required + allowed { reasons.push(:over(grams(after - required))) }
+
+        gauges = Gauges { before: grams(5), after: grams(after) }
+        clearance = log.check_flight("XY1", gauges, tolerance, grams(required), grams(burned))
+        figures = clearance.figures()
+        expect figures.difference.units == metered - expected and figures.tolerance.units == allowed
+        expect clearance
+          == if reasons.is_empty() { :cleared(figures) } else { :held(figures, reasons) }
+      }
+    }
+  }
 }

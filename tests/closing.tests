@@ -70,7 +70,7 @@ test "another flight's delivery can be resumed after a closing" {
   expect summary(clearance.figures().deliveries) == ["XY2 T1 in 4400.000", "XY2 T2 in 1600.000"]
 }
 
-test "a closed delivery never counts again, even for a later flight of the same name" {
+test "a closed delivery that isn't forgotten is refused, even for a later flight of its name" {
   var log = FuelLog.new()
   deliver(edit log, "XY1", "T1", 0, 10_000)
   _ = log.close_flight("XY1")

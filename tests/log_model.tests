@@ -1,10 +1,7 @@
-// Runs generated steps on a log and on a plain list that follows the ticket's words, and compares
+// Runs generated steps on a log and on a plain list that follows README.md's rules, and compares
 // them. The model counts in grams, and shares no code with the package.
 import bytes
-import fuel_uplift {
-  Delivery, Direction, FuelLog, Gauges, HoldReason, Kilograms, Litres, Mass, Meter, Percent,
-  Percentage, RecordError, Tolerance, Volume,
-}
+import fuel_uplift { Delivery, Direction, FuelLog, Gauges, Litres, Meter, RecordError, Tolerance }
 import json { Json }
 import ./helpers { set_meter }
 import ./saving_helpers { read_back }
@@ -188,50 +185,5 @@ test "a log agrees with a plain list, however often it's saved" (steps: List<Ste
     expect_same_list(log.deliveries, open_entries(model))
     expect_same_closed(log, model)
     for flight in Flight.all { expect_same_deliveries(log, model, flight) }
-  }
-}
-
-fn grams(count: Int) -> Mass { Mass(Kilograms.units(count)) }
-
-// Each figure is a few grams, so that this can try every one, and reaches every tie.
-test "a check agrees with the ticket's words on all small figures" {
-  pumped = each(1, 3)
-  drained = each(0, 1, 3, 5)
-  percent = each(0, 50, 100)
-  minimum = each(0, 1)
-
-  // A millilitre of this fuel weighs a gram.
-  var log = FuelLog.new()
-  for (truck, count, direction) in [
-    ("T1", pumped, Direction.into_aircraft),
-    ("T2", drained, Direction.out_of_aircraft),
-  ] {
-    Meter.add_truck(truck, density: 1_000)
-    Meter.pump(truck, Volume(Litres.units(count)))
-    if count > 0 { log.record("XY1", truck, direction) }
-  }
-
-  tolerance = Tolerance { percent: Percent(Percentage(percent)), minimum: grams(minimum) }
-  for after in 0..10 {
-    for required in 0..10 {
-      for burned in 0..3 {
-        metered = pumped - drained
-        expected = after - 5 + burned
-        base = if metered < 0 { -expected } else { expected }
-        allowed = max((base * percent).floor_div(100), minimum)
-
-        var reasons = List<HoldReason>()
-        if (metered - expected).abs() > allowed { reasons.push(:discrepancy) }
-        if after < required { reasons.push(:short(grams(required - after))) }
-        if after > required + allowed { reasons.push(:over(grams(after - required))) }
-
-        gauges = Gauges { before: grams(5), after: grams(after) }
-        clearance = log.check_flight("XY1", gauges, tolerance, grams(required), grams(burned))
-        figures = clearance.figures()
-        expect figures.difference.units == metered - expected and figures.tolerance.units == allowed
-        expect clearance
-          == if reasons.is_empty() { :cleared(figures) } else { :held(figures, reasons) }
-      }
-    }
   }
 }

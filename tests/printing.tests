@@ -50,7 +50,8 @@ test "two names that print alike are still two flights" {
   expect archives.map(archive => archive.map(it => it.uplift.mass)) == [[8_000], [4_000]]
 }
 
-fn as_the_ticket_prints(name: Str) -> Text {
+// A plain model of `printed_name`, which shares no code with it.
+fn model_printed_name(name: Str) -> Text {
   var text = ""
   for char in name.chars {
     code = Int(char)
@@ -85,8 +86,8 @@ fn all_printed(flight: Str, truck: Str) -> List<Text> {
 // Only the names may differ from what's printed for plain ones, and they can't add a line.
 fn expect_printed_safely(flight: Str, truck: Str) {
   expected = all_printed("FLIGHT", "TRUCK").map(plain => {
-    parts = plain.split_text("FLIGHT").map(it => it.replace("TRUCK", as_the_ticket_prints(truck)))
-    parts.join(as_the_ticket_prints(flight))
+    parts = plain.split_text("FLIGHT").map(it => it.replace("TRUCK", model_printed_name(truck)))
+    parts.join(model_printed_name(flight))
   })
 
   printed = all_printed(flight, truck)
