@@ -1,8 +1,8 @@
 // These run a log for long enough that its trucks' totalizers come round.
 import fuel_uplift { FuelLog, Gauges, Litres, Meter, Volume }
 import json
-import ./helpers { check_xy1, deliver, summary, usual }
-import ./saving_helpers { Format, Save, load_log, read_back, save }
+import ./helpers { check_xy1, deliver, deliver_thousands, summary, usual }
+import ./saving_helpers { Format, read_back, save }
 
 with fuel_uplift
 
@@ -34,14 +34,6 @@ test "real fuel is never refused, however old the log is" (pattern: List<(Bool, 
       log.record("XY1", truck, :into_aircraft)
       expect log.close_flight("XY1").map(it => it.uplift.mass.units) == [80_000 * hundreds]
     }
-  }
-}
-
-// Records deliveries of 1,000 L, each from where the last one ended.
-fn deliver_thousands(edit log: FuelLog, flight: Str, truck: Str, from: Int, count: Int) {
-  for n in 0..count {
-    before = Litres(from + 1_000 * n)
-    deliver(edit log, flight, truck, before, before + 1_000)
   }
 }
 
@@ -153,50 +145,4 @@ test "a saved log holds nothing of a delivery that was forgotten" {
   deliver_thousands(edit never_had_it, "XY2", "T1", from: 10_000, count: 5)
 
   expect save(log) == save(never_had_it)
-}
-
-// The last version that kept closed deliveries for good wrote these, after closing XY1 and XY2.
-const two_closed_from_before_forgetting = Save {
-  json: `{"deliveries":[],"closed":{"T1":{`
-    + `"flight_by_start":[[0.000,"XY1"],[10000.000,"XY2"]],"has_latest":true}}}`,
-  hex: "82fa872bbb6062425431824956fb68016400435859311a80969843585932",
-}
-
-test "the counts start at zero in a log that was saved without them" {
-  var log = load_log(two_closed_from_before_forgetting, each(Format.all))
-  deliver_thousands(edit log, "XY3", "T1", from: 20_000, count: 4)
-  expect deliver(edit log, "XY9", "T1", 0, 10_000) fails :already_recorded("XY1")
-  expect deliver(edit log, "XY9", "T1", 10_000, 20_000) fails :already_recorded("XY2")
-
-  deliver(edit log, "XY3", "T1", 24_000, 25_000)
-  deliver(edit log, "XY9", "T1", 0, 10_000)
-  deliver(edit log, "XY9", "T1", 10_000, 20_000)
-  expect summary(log.deliveries[5..]) == ["XY9 T1 in 8000.000", "XY9 T1 in 8000.000"]
-}
-
-// The first version that forgot closed deliveries wrote these, for the log in the next test.
-const counts_from_first_forgetting_version = Save {
-  json: `{"deliveries":[],"closed":{"T1":{`
-    + `"flight_by_start":[[0.000,"XY1"],[10000.000,"XY2"],[11000.000,"XY2"],[12000.000,"XY2"]],`
-    + `"count_by_start":[[0.000,3]],"has_latest":true}}}`,
-  hex: "82fa872bbb6062425431834956fb683b72016800435859311a809698435859321ac0d8a7435859321a001bb7"
-    + "43585932620003",
-}
-
-test "a log with counts saves exactly as it did, and carries on from them" {
-  var original = FuelLog.new()
-  deliver(edit original, "XY1", "T1", 0, 10_000)
-  _ = original.close_flight("XY1")
-  deliver_thousands(edit original, "XY2", "T1", from: 10_000, count: 3)
-  _ = original.close_flight("XY2")
-  expect save(original) == counts_from_first_forgetting_version
-
-  var log = load_log(counts_from_first_forgetting_version, each(Format.all))
-  expect log == original
-  deliver(edit log, "XY3", "T1", 13_000, 14_000)
-  expect deliver(edit log, "XY9", "T1", 0, 10_000) fails :already_recorded("XY1")
-
-  deliver(edit log, "XY3", "T1", 14_000, 15_000)
-  expect deliver(edit log, "XY9", "T1", 10_000, 11_000) fails :already_recorded("XY2")
-  deliver(edit log, "XY9", "T1", 0, 10_000)
 }

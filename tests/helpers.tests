@@ -47,6 +47,14 @@ pub fn deliver(
   log.record(flight, truck, direction)
 }
 
+// Records deliveries of 1,000 L, each from where the last one ended.
+pub fn deliver_thousands(edit log: FuelLog, flight: Str, truck: Str, from: Int, count: Int) {
+  for n in 0..count {
+    before = Litres(from + 1_000 * n)
+    deliver(edit log, flight, truck, before, before + 1_000)
+  }
+}
+
 // Returns a log in which XY2's delivery lies between XY1's two.
 pub fn two_flight_log() -> FuelLog {
   var log = FuelLog.new()

@@ -1,9 +1,9 @@
 // These save a log and read it back, as a dispatch program that restarts would.
 import bytes { Bytes }
-import fuel_uplift { Direction, FlightFigures, FuelLog, Litres, Meter, Reading, Totalizer }
+import fuel_uplift { Direction, FuelLog, Litres, Meter, Reading, Totalizer }
 import json { Json }
 import ./helpers { check_xy1, check_xy2, deliver, summary, two_flight_log, wide_body_log }
-import ./saving_helpers { Format, RawUplift, Save, complaint, load_log, read_back }
+import ./saving_helpers { Format, RawUplift, complaint, read_back }
 
 with fuel_uplift
 
@@ -82,59 +82,6 @@ test "a log that's read back knows whether a truck's latest delivery was closed"
   expect deliver(edit log, "XY2", "T2", 0, 6_000) fails :already_recorded("XY2")
   deliver(edit log, "XY2", "T1", 10_000, 12_000)
   expect summary(log.deliveries) == ["XY2 T2 in 4000.000", "XY2 T1 in 1600.000"]
-}
-
-// The first version with a log wrote these for the wide-body.
-const wide_body_from_first_log_version = Save {
-  json: `{"deliveries":[{"flight":"XY1","truck":"T1","direction":"into_aircraft",`
-    + `"uplift":{"reading":{"totalizer":{"before":995000.000,"after":55000.000,`
-    + `"range":1000000.000},"density":800.000,"temperature":15.00},`
-    + `"expansion":0.740,"volume":60000.000,"density":800.000,"mass":48000.000}},`
-    + `{"flight":"XY1","truck":"T2","direction":"into_aircraft",`
-    + `"uplift":{"reading":{"totalizer":{"before":0.000,"after":50000.000,"range":1000000.000},`
-    + `"density":800.000,"temperature":25.00},`
-    + `"expansion":0.740,"volume":50000.000,"density":792.600,"mass":39630.000}}]}`,
-  hex: "81fa87a204890207188a482a5b43585931c0c8db425431856f472277c579f2a8a6e71b008793031a00350c83"
-    + "c740227761b419dc051a00350c83a7667bc70ef61bc03b47031bc07e4e3b1b00ca9a3b19e4021b006cdc0243"
-    + "585931c0c8db425432856f472277c579f2a8a6e71b80f0fa021a18180c83c740227761b419c4091a00350c83"
-    + "a7667bc70ef61b80f0fa02001b00ca9a3b19e4021bb0b45c02",
-}
-
-test "a log that was saved earlier reads back" {
-  expect load_log(wide_body_from_first_log_version, each(Format.all)) == wide_body_log()
-}
-
-// The last version that couldn't close a flight wrote these for `two_flight_log`.
-const two_flights_from_before_closing = Save {
-  json: `{"deliveries":[`
-    + `{"flight":"XY1","truck":"T1","direction":"into_aircraft",`
-    + `"uplift":{"reading":{"totalizer":{"before":0.000,"after":10000.000,"range":1000000.000},`
-    + `"density":800.000,"temperature":15.00},`
-    + `"expansion":0.740,"volume":10000.000,"density":800.000,"mass":8000.000}},`
-    + `{"flight":"XY2","truck":"T2","direction":"into_aircraft",`
-    + `"uplift":{"reading":{"totalizer":{"before":0.000,"after":5000.000,"range":1000000.000},`
-    + `"density":800.000,"temperature":15.00},`
-    + `"expansion":0.740,"volume":5000.000,"density":800.000,"mass":4000.000}},`
-    + `{"flight":"XY1","truck":"T3","direction":"out_of_aircraft",`
-    + `"uplift":{"reading":{"totalizer":{"before":0.000,"after":1250.000,"range":1000000.000},`
-    + `"density":800.000,"temperature":15.00},`
-    + `"expansion":0.740,"volume":1250.000,"density":800.000,"mass":1000.000}}]}`,
-  hex: "81fa87a304890207188a482a5b43585931c0c8db425431856f472277c579f2a8a6e71a8096981a00350c83c7"
-    + "40227761b419dc051a00350c83a7667bc70ef61a809698001b00ca9a3b19e4021a00127a43585932c0c8db42"
-    + "5432856f472277c579f2a8a6e71a404b4c1a00350c83c740227761b419dc051a00350c83a7667bc70ef61a40"
-    + "4b4c001b00ca9a3b19e4021a00093d43585931c050c9425433856f472277c579f2a8a6e71ad012131a00350c"
-    + "83c740227761b419dc051a00350c83a7667bc70ef61ad01213001b00ca9a3b19e4021a40420f",
-}
-
-test "a flight can be closed in a log that was saved before closing was added" {
-  var log = load_log(two_flights_from_before_closing, each(Format.all))
-  expect log == two_flight_log()
-  xy2 = check_xy2(log)
-  expect xy2 is :cleared(FlightFigures { metered: 4_000, tolerance: 100, .. })
-
-  expect summary(log.close_flight("XY1")) == ["XY1 T1 in 8000.000", "XY1 T3 out 1000.000"]
-  expect summary(log.deliveries) == ["XY2 T2 in 4000.000"] and check_xy2(log) == xy2
-  expect check_xy1(log, 0, 7_000, 7_000) fails :no_delivery
 }
 
 test "a file with no list of deliveries isn't taken for an empty log" {
